@@ -1,0 +1,17 @@
+# Notes
+
+## Open questions
+- **Are two fully transparent colors the same?** Only if all four channels agree, so `#f000` and
+  `#00f0` aren't grouped. They mix differently, and a rewrite has to keep their channels.
+- **Which way do exactly opposite hues mix?** Neither way is shorter. The mix takes the one that
+  doesn't cross 0°, whichever color is written first, so red and cyan give yellow-green.
+- **Is a hue of 400° out of range?** No. It's the angle 40°, so it's neither clamped nor reported.
+
+## Rules that must always hold
+1. A rewritten color reads back to the same red, green, blue and alpha.
+2. A rewritten color has no more digits than it needs.
+3. A mix takes the shorter way around the hue circle, and gray contributes no hue.
+4. No value is clamped without my being told.
+5. Colors are grouped if they're really the same, and never otherwise.
+6. Over a background, a translucent color shows as the nearest eight-bit blend of the two.
+7. A line that can't be read or resolved is never dropped or guessed at.
