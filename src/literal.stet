@@ -1,0 +1,92 @@
+// Reads a color that's spelled out in hex, rgb() or hsl().
+import scan { Scanner }
+import ./clamping { Amount, Clamp, Scale }
+import ./color { Color, opaque }
+import ./fraction { Fraction }
+import ./hex
+import ./hsl { Hsl }
+import ./number
+
+pub const full_turn = 360 * number.one
+
+const word_ends = ascii_set(" \t,/()")
+
+// Consumes everything up to the next space or punctuation, so that a message can quote it whole.
+pub fn next_word(edit input: Scanner) -> Str {
+  _ = input.skip_to_token()
+  input.eat_until_one_of(word_ends)
+}
+
+// Returns none, and consumes nothing, if what comes next isn't one of these notations.
+pub fn eat(edit input: Scanner, edit clamps: List<Clamp>) -> Color? {
+  start = input
+  word = next_word(edit input)
+  if word.strip_prefix("#") is some(digits) {
+    color = hex.read_digits(digits) else fail input.error("{word} needs 3, 4, 6 or 8 hex digits")
+    return color
+  }
+
+  if input.eat_token("(") {
+    function = word.lower_ascii()
+    if function is "rgb" | "rgba" { return read_rgb(edit input, edit clamps) }
+    if function is "hsl" | "hsla" { return read_hsl(edit input, edit clamps) }
+  }
+
+  input = start
+  none
+}
+
+fn read_rgb(edit input: Scanner, edit clamps: List<Clamp>) -> Color {
+  red = read_amount(edit input, "red", :byte, edit clamps).to_byte()
+  _ = input.eat_token(",")
+  green = read_amount(edit input, "green", :byte, edit clamps).to_byte()
+  _ = input.eat_token(",")
+  blue = read_amount(edit input, "blue", :byte, edit clamps).to_byte()
+  Color { red, green, blue, alpha: read_alpha_and_close(edit input, edit clamps) }
+}
+
+fn read_hsl(edit input: Scanner, edit clamps: List<Clamp>) -> Color {
+  hue = read_hue(edit input)
+  _ = input.eat_token(",")
+  saturation = read_amount(edit input, "saturation", :percent, edit clamps)
+  _ = input.eat_token(",")
+  lightness = read_amount(edit input, "lightness", :percent, edit clamps)
+  Hsl { hue, saturation, lightness }.to_color(read_alpha_and_close(edit input, edit clamps))
+}
+
+fn read_alpha_and_close(edit input: Scanner, edit clamps: List<Clamp>) -> u8 {
+  alpha = if input.eat_token("/") or input.eat_token(",") {
+    read_amount(edit input, "alpha", :proportion, edit clamps).to_byte()
+  } else {
+    opaque
+  }
+
+  input.expect_token(")")
+  alpha
+}
+
+// A hue is an angle, so it wraps around and is never clamped.
+fn read_hue(edit input: Scanner) -> Fraction {
+  written = next_word(edit input)
+  degrees = number.parse(written.lower_ascii().trim_suffix("deg").trim_suffix("°"))
+    else fail not_a_number(input, "hue", written)
+  Fraction(degrees.floor_mod(full_turn), full_turn)
+}
+
+// Reads a percentage, or else a number on the `bare` scale.
+pub fn read_amount(
+  edit input: Scanner,
+  role: Str,
+  bare: Scale,
+  edit clamps: List<Clamp>,
+) -> Fraction {
+  written = next_word(edit input)
+  value = number.parse(written.trim_suffix("%")) else fail not_a_number(input, role, written)
+  scale: Scale = if written.ends_with("%") { :percent } else { bare }
+  Amount { role, written, value }.within(scale, edit clamps)
+}
+
+fn not_a_number(input: Scanner, role: Str, written: Str) -> scan.ParseError {
+  found = if written.is_empty() { "" } else { ", but found \"{written}\"" }
+  input.error("expected a number for {role}{found}")
+}

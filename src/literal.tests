@@ -1,0 +1,46 @@
+import colors
+
+// Returns the color's hex digits followed by any clamps, or else the error.
+fn outcome(text: Str) -> Text {
+  var input = scan.new(text), clamps = List<Clamp>()
+  found = eat(edit input, edit clamps) catch e { return e.message }
+  var description = hex.write_digits(found else return "not a literal: {input.rest}")
+  for clamp in clamps { description.add("; {clamp.role} {clamp.written}") }
+  description
+}
+
+test outcome {
+  "#C83"                             => "c83"
+  "rgb(80% 53% 20%)"                 => "cc8733"
+  "RGBA( 204, 136, 51, 0.5 )"        => "cc883380"
+  "rgb(80% 136 51 / 20%)"            => "c833"
+  "rgb(127.5 127.4999999 0)"         => "807f00"
+  "rgb(53.333333333333336% 0 0)"     => "800"
+  "hsl(30 60% 50%)"                  => "cc8033"
+  "hsla(30deg, 60, 50, 1)"           => "cc8033"
+  "hsl(390° 60% 50%)"                => "cc8033"
+  "hsl(-330 60% 50%)"                => "cc8033"
+  "rgb(255 -0 100% / 1.000)"         => "f0f"
+  "rgb(256 -1 101% / 2)"             => "f0f; red 256; green -1; blue 101%; alpha 2"
+  "rgb(255.00000001 -.00000001 0)"   => "f00; red 255.00000001; green -.00000001"
+  "rgb(36000000000000000000000 0 0)" => "f00; red 36000000000000000000000"
+  "hsl(0 -5% 120% / -1%)"            => "fff0; saturation -5%; lightness 120%; alpha -1%"
+  "#c8"                              => "#c8 needs 3, 4, 6 or 8 hex digits"
+  "rgb(1 2)"                         => "expected a number for blue"
+  "rgb(1 2 3%%)"                     => "expected a number for blue, but found \"3%%\""
+  "hsl(30% 60% 50%)"                 => "expected a number for hue, but found \"30%\""
+  "rgb(1 2 3 4)"                     => "expected `)`"
+  "rgb study"                        => "not a literal: rgb study"
+}
+
+// Quarters are exact as floats, so the two readers see the same numbers.
+test "rgb() agrees with the standard library's reader, and reports its clamps" {
+  quarters = each(-8..=1028)
+  text = "rgb({F64(quarters) / 4.0} 0 0)"
+  expected = colors.parse(text) else panic("this is valid CSS")
+
+  var input = scan.new(text), clamps = List<Clamp>()
+  found = eat(edit input, edit clamps)
+  expect found == Color(expected.red(), 0, 0)
+  expect clamps.size == if 0 <= quarters <= 1020 { 0 } else { 1 }
+}
