@@ -1,6 +1,10 @@
 # Notes
 
 ## Open questions
+- **Does a rewrite have to read back in other programs too?** It reads back by CSS's rule, in exact
+  arithmetic, where half a level rounds up. Some shortest `hsl()` forms land exactly on a half, as
+  the spec's `hsl(30 60% 50%)` does, and a program that uses floats may read those one level lower
+  (3,370 of the 16.7 million colors, in the one reader tried). Avoiding that would cost a digit.
 - **Are two fully transparent colors the same?** Only if all four channels agree, so `#f000` and
   `#00f0` aren't grouped. They mix differently, and a rewrite has to keep their channels.
 - **Which way do exactly opposite hues mix?** Neither way is shorter. The mix takes the one that
