@@ -1,0 +1,73 @@
+// Mixes two colors in HSL, as CSS's color-mix(in hsl, …) does.
+import ./color { Color }
+import ./fraction { Fraction }
+import ./hsl { Hsl }
+import ./number
+
+pub const whole_mix = 100 * number.one
+
+// One color's part of a mix, in millionths of a percent.
+pub type Share = Int where 0 <= it <= whole_mix
+
+// `share` is the second color's, and the first has the rest.
+pub fn mix(first: Color, second: Color, share: Share) -> Color {
+  alpha = Fraction(first.alpha * (whole_mix - share) + second.alpha * share, 255 * whole_mix)
+  mix_hsl(first, second, share).to_color(alpha.to_byte())
+}
+
+fn mix_hsl(first: Color, second: Color, share: Share) -> Hsl {
+  // Gray contributes no hue.
+  claim if first.is_gray() { result.hue == Hsl.from_color(second).hue }
+  claim if second.is_gray() { result.hue == Hsl.from_color(first).hue }
+  claim if Hsl.from_color(first).hue is some(from) and Hsl.from_color(second).hue is some(to) {
+    result.hue == mix_hues(from, to, share)
+  }
+
+  (a, b) = (Hsl.from_color(first), Hsl.from_color(second))
+  hue: Fraction? = match (a.hue, b.hue) {
+    (some(from), some(to)) => mix_hues(from, to, share)
+    else => a.hue else b.hue
+  }
+
+  weight = visible_share(first.alpha, second.alpha, share)
+  Hsl {
+    hue,
+    saturation: interpolate(a.saturation, b.saturation, weight),
+    lightness: interpolate(a.lightness, b.lightness, weight),
+  }
+}
+
+// A translucent color counts for less. If nothing in the mix is visible, the shares alone decide.
+fn visible_share(first_alpha: u8, second_alpha: u8, share: Share) -> Fraction {
+  visible = first_alpha * (whole_mix - share) + second_alpha * share
+  if visible == 0 { Fraction(share, whole_mix) } else { Fraction(second_alpha * share, visible) }
+}
+
+fn interpolate(from: Fraction, to: Fraction, weight: Fraction) -> Fraction {
+  part = from.part * to.whole * (weight.whole - weight.part) + to.part * from.whole * weight.part
+  Fraction(part, from.whole * to.whole * weight.whole)
+}
+
+fn mix_hues(from: Fraction, to: Fraction, share: Share) -> Fraction {
+  turn = from.whole * to.whole
+  angle = mix_angles(from.part * to.whole, to.part * from.whole, turn, share)
+  Fraction(angle, turn * whole_mix)
+}
+
+// Goes `share` of the way between two angles on a circle of `turn` units. So that nothing is
+// rounded, the result is on a circle of `turn * whole_mix` units.
+fn mix_angles(from: Int, to: Int, turn: Int, share: Share) -> Int {
+  require 0 <= from < turn and 0 <= to < turn
+
+  // The result's distances from the two ends divide the shorter arc, in the ratio of the shares.
+  spec apart = distance(from, to, turn)
+  claim 0 <= result < turn * whole_mix
+  claim distance(from * whole_mix, result, turn * whole_mix) == apart * share
+  claim distance(result, to * whole_mix, turn * whole_mix) == apart * (whole_mix - share)
+
+  var arc = to - from
+  if 2 * arc > turn { arc -= turn } else if 2 * arc < -turn { arc += turn }
+  (from * whole_mix + arc * share).floor_mod(turn * whole_mix)
+}
+
+spec fn distance(a: Int, b: Int, turn: Int) -> Int { min((a - b).abs(), turn - (a - b).abs()) }
