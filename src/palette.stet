@@ -1,0 +1,122 @@
+// Reads a palette, and resolves the names in it.
+import colors
+import graph { Graph }
+import ./clamping { Clamp }
+import ./color { Color }
+import ./expression { Expression, Name }
+import ./line { Line }
+
+pub data Swatch { line_number: Int, name: Text?, color: Color }
+
+pub type Palette {
+  pub readonly lines: List<Line>,
+  pub readonly swatches: List<Swatch>,
+  positions: Map<Text, Int>,  // This finds a swatch by its name's key.
+}
+
+pub type Finding = clamped(Clamp) | mistake(Text)
+pub data Remark { line_number: Int, finding: Finding }
+
+// A swatch that isn't resolved yet. If its expression couldn't be read, it still holds its name,
+// so that a line which uses it isn't blamed as well.
+data Entry { line_number: Int, name: Name? = none, expression: Expression? = none }
+
+// Adds a remark for each clamp and each mistake, and returns none if there's a mistake.
+pub fn Palette.parse(text: Str, edit remarks: List<Remark>) -> Palette? {
+  lines = text.trim_prefix("\u{feff}").lines().map(each_line => Line.split(each_line))
+  var entries = List<Entry>(), positions = Map<Text, Int>()
+  for index, line in lines {
+    if not line.has_swatch() { continue }
+
+    entry = read_entry(line, index + 1, edit remarks)
+    if entry.name is some(name) {
+      if positions.get(name.key) is some(first) {
+        first_line = entries[first].line_number
+        remarks.push(entry.mistake("\"{name.text}\" is already defined on line {first_line}"))
+      } else {
+        positions[name.key] = entries.size
+      }
+    }
+
+    entries.push(entry)
+  }
+
+  resolved = resolve(entries, positions, edit remarks)
+  remarks.sort_by(remark => remark.line_number)
+  if remarks.any(remark => remark.finding is :mistake(_)) { return none }
+
+  swatches = List.filled_by(entries.size, at => Swatch {
+    line_number: entries[at].line_number,
+    name: entries[at].name?.text,
+    color: resolved[at] else panic("only a mistake leaves a swatch unresolved"),
+  })
+
+  Palette { lines, swatches, positions }
+}
+
+fn read_entry(line: Line, line_number: Int, edit remarks: List<Remark>) -> Entry {
+  var entry = Entry { line_number }, clamps = List<Clamp>()
+  if line.name() is some(written) {
+    entry.name = some(expression.parse_name(written)) catch e {
+      remarks.push(entry.mistake(e.message))
+      none
+    }
+  }
+
+  entry.expression = some(expression.parse(line.value, edit clamps)) catch e {
+    remarks.push(entry.mistake(e.message))
+    none
+  }
+
+  for clamp in take clamps {
+    remarks.push(Remark { line_number, finding: :clamped(clamp) })
+  }
+
+  entry
+}
+
+fn Entry.mistake(self, message: Str) -> Remark {
+  Remark { line_number: @line_number, finding: :mistake(message) }
+}
+
+fn Entry.references(self) -> List<Name> { @expression?.names() else [] }
+
+// Returns each entry's color, or none if it has a mistake or depends on one that does.
+fn resolve(
+  entries: [Entry],
+  positions: Map<Text, Int>,
+  edit remarks: List<Remark>,
+) -> List<Color?> {
+  needs = Graph.of(entries, (edges, entry) => {
+    edges.add_all(entry.references().filter_map(name => positions.get(name.key)))
+  })
+
+  cycles = needs.cycles()
+  var resolved: List<Color?> = List.filled(entries.size, none)
+  for at in needs.postorder(List.filled_by(entries.size, index => index)) {
+    entry = entries[at]
+    for name in entry.references() {
+      if not positions.has(name.key) and css_color(name) is none {
+        remarks.push(entry.mistake(unknown_name(name)))
+      }
+    }
+
+    if cycles[at] is not none {
+      remarks.push(entry.mistake("this swatch is defined in terms of itself"))
+    } else if entry.expression is some(known) {
+      resolved[at] = known.evaluate(name => {
+        if positions.get(name.key) is some(other) { resolved[other] } else { css_color(name) }
+      })
+    }
+  }
+
+  resolved
+}
+
+fn unknown_name(name: Name) -> Text { "no swatch is named \"{name.text}\"" }
+
+// A name has no # or bracket, so this can only match one of CSS's names, such as white.
+fn css_color(name: Name) -> Color? {
+  found = try colors.parse(name.key)
+  Color(found.red(), found.green(), found.blue(), found.alpha())
+}

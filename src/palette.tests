@@ -1,0 +1,53 @@
+import ./hex
+
+// Returns the swatches' hex digits, followed by the remarks.
+fn outcome(text: Str) -> List<Text> {
+  var remarks = List<Remark>(), found = List<Text>()
+  if Palette.parse(text, edit remarks) is some(parsed) {
+    found = parsed.swatches.map(swatch => hex.write_digits(swatch.color))
+  }
+
+  found + remarks.map(remark => match remark.finding {
+    :clamped(clamp) => "{remark.line_number}: clamped {clamp.written}"
+    :mistake(message) => "{remark.line_number}: {message}"
+  })
+}
+
+test "a palette may be empty" { expect outcome(each("", "\n// nothing yet\n")).is_empty() }
+
+test "a name can be used before or after its line, in any case" {
+  expect outcome("m = mix(A, b)\na = #f00\nB = c\nc = #00f\nm")
+    == ["f0f", "f00", "00f", "00f", "f0f"]
+}
+
+test "a palette's own name hides CSS's" {
+  expect outcome("white\nblack\nwhite = #ffe") == ["ffe", "000", "ffe"]
+}
+
+test "a file from Windows is read" {
+  expect outcome("\u{feff}a = #123\r\na\r\n") == ["123", "123"]
+}
+
+test "a clamp is reported once, on the line where it's written" {
+  expect outcome("a\na = rgb(300 0 0)\na") == ["f00", "f00", "f00", "2: clamped 300"]
+}
+
+test "every mistake is reported in line order, with the clamps" {
+  expect outcome("a = nope\nb = #12\nc = b\nA = #fff\n= #fff\nd =\ne = rgb(-1 0)") == [
+    `1: no swatch is named "nope"`,
+    "2: #12 needs 3, 4, 6 or 8 hex digits",
+    `4: "A" is already defined on line 1`,
+    "5: expected a name",
+    "6: expected a color",
+    "7: expected a number for blue",
+    "7: clamped -1",
+  ]
+}
+
+test "only the swatches on a cycle are blamed for it" {
+  expect outcome("user = a\na = mix(b, #fff)\nb = a\nred = red") == [
+    "2: this swatch is defined in terms of itself",
+    "3: this swatch is defined in terms of itself",
+    "4: this swatch is defined in terms of itself",
+  ]
+}
