@@ -4,12 +4,14 @@ import io
 import system
 import ./notation { Notation }
 import ./palette { Palette, Remark }
+import ./report
 import ./rewriting
 
 // Describes a palette's colors, groups its duplicates, and rewrites it in one notation.
 data Options {
   file: cli.FileOrDash?,  // the palette, or else standard input
   to: Notation = :hex,    // the notation to write colors in
+  palette_only: Bool,     // print just the rewritten palette
 }
 
 Options is cli.Cli { file as "FILE", to as "--to" }
@@ -50,7 +52,12 @@ fn parse_palette(text: Str) -> Palette {
 fn run(options: Options) {
   text = read_input(options.file)
   parsed = parse_palette(text)
-  output = rewriting.rewrite(parsed, options.to)
+  output = if options.palette_only {
+    rewriting.rewrite(parsed, options.to)
+  } else {
+    report.write(parsed, options.to)
+  }
+
   io.with_stdout(print => print(output)) catch e {
     complain("the output is incomplete: {e}")
     fail Failure.lost_output

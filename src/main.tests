@@ -32,18 +32,39 @@ test "a rewrite changes only the colors" with scenarios {
     """
 
   with_tool(() => {
-    expect run_command("canyon") == CommandResult { stdout: expected }
+    expect run_command("canyon --palette-only") == CommandResult { stdout: expected }
 
     for notation in Notation.all {
-      rewritten = run_command("canyon --to {notation.name}").stdout
-      expect run_command("-", input: rewritten) == CommandResult { stdout: expected }
+      rewritten = run_command("canyon --palette-only --to {notation.name}").stdout
+      expect run_command("- --palette-only", input: rewritten) == CommandResult { stdout: expected }
     }
+  })
+}
+
+test "the report comes before the rewritten palette" with scenarios {
+  expected = """
+    Colors
+      ochre     #c83       medium orange, opaque
+      clay      #cc8733    medium orange, opaque
+      sand      #cc8033    medium orange, opaque
+      dusk      #aa2b40    medium red, opaque
+      night     #124       very dark blue, opaque
+      haze      #ffffff80  white, half transparent
+      (line 9)  #c83       medium orange, opaque
+
+    Palette in hex
+
+    """
+
+  with_tool(() => {
+    rewritten = run_command("canyon --palette-only").stdout
+    expect run_command("canyon") == CommandResult { stdout: expected + rewritten }
   })
 }
 
 test "a clamp is a warning" with scenarios {
   with_tool(() => {
-    expect run_command("--to rgb", input: "hot = rgb(300 0 0)") == CommandResult {
+    expect run_command("--palette-only --to rgb", input: "hot = rgb(300 0 0)") == CommandResult {
       stdout: "hot = rgb(255 0 0)\n",
       stderr: "swatch: line 1: warning: red 300 is outside 0 to 255, clamped to 255\n",
     }

@@ -8,6 +8,8 @@ import ./line { Line }
 
 pub data Swatch { line_number: Int, name: Text?, color: Color }
 
+pub fn Swatch.label(self) -> Text { @name else "(line {@line_number})" }
+
 pub type Palette {
   pub readonly lines: List<Line>,
   pub readonly swatches: List<Swatch>,
