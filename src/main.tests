@@ -52,6 +52,9 @@ test "the report comes before the rewritten palette" with scenarios {
       haze      #ffffff80  white, half transparent
       (line 9)  #c83       medium orange, opaque
 
+    Duplicates
+      #c83  ochre, (line 9)
+
     Palette in hex
 
     """

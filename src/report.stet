@@ -1,5 +1,6 @@
 // Lays out what the command prints about a palette.
 import unicode
+import ./duplicates
 import ./notation { Notation }
 import ./palette { Palette }
 import ./rewriting
@@ -8,6 +9,7 @@ import ./words
 pub fn write(palette: Palette, notation: Notation) -> Text {
   [
     section("Colors", color_rows(palette, notation)),
+    section("Duplicates", duplicate_rows(palette, notation)),
     "Palette in {notation.name}\n{rewriting.rewrite(palette, notation)}",
   ].join("\n")
 }
@@ -23,5 +25,11 @@ fn section(title: Str, rows: [List<Text>]) -> Text {
 fn color_rows(palette: Palette, notation: Notation) -> List<List<Text>> {
   palette.swatches.map(swatch => {
     [swatch.label(), notation.write(swatch.color), words.describe(swatch.color)]
+  })
+}
+
+fn duplicate_rows(palette: Palette, notation: Notation) -> List<List<Text>> {
+  duplicates.groups(palette.swatches).map(group => {
+    [notation.write(group[0].color), group.map(swatch => swatch.label()).join(", ")]
   })
 }
