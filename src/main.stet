@@ -2,6 +2,8 @@
 import cli
 import io
 import system
+import ./clamping { Clamp }
+import ./color { Color }
 import ./notation { Notation }
 import ./palette { Palette, Remark }
 import ./report
@@ -11,14 +13,16 @@ import ./rewriting
 data Options {
   file: cli.FileOrDash?,  // the palette, or else standard input
   to: Notation = :hex,    // the notation to write colors in
+  over: Text = "#fff",    // the background: an opaque color, a name or a mix
   palette_only: Bool,     // print just the rewritten palette
 }
 
-Options is cli.Cli { file as "FILE", to as "--to" }
+Options is cli.Cli { file as "FILE", to as "--to", over as "--over COLOR" }
 
 table Failure      | exit_code: u8 {
   bad_palette      | 1
   unreadable_input | 2
+  bad_background   | 2
   lost_output      | 3
 }
 
@@ -49,13 +53,32 @@ fn parse_palette(text: Str) -> Palette {
   parsed else fail Failure.bad_palette
 }
 
+fn choose_background(parsed: Palette, text: Str) -> Color {
+  var clamps = List<Clamp>()
+  found = some(parsed.evaluate(text, edit clamps)) catch e {
+    complain("--over: error: {e.message}")
+    none
+  }
+
+  for clamp in clamps { complain("--over: warning: {clamp.message()}") }
+
+  background = found else fail Failure.bad_background
+  if not background.is_opaque() {
+    complain("--over: error: the background has to be opaque")
+    fail Failure.bad_background
+  }
+
+  background
+}
+
 fn run(options: Options) {
   text = read_input(options.file)
   parsed = parse_palette(text)
+  background = choose_background(parsed, options.over)
   output = if options.palette_only {
     rewriting.rewrite(parsed, options.to)
   } else {
-    report.write(parsed, options.to)
+    report.write(parsed, options.to, background)
   }
 
   io.with_stdout(print => print(output)) catch e {

@@ -55,13 +55,40 @@ test "the report comes before the rewritten palette" with scenarios {
     Duplicates
       #c83  ochre, (line 9)
 
+    Over #124 (very dark blue)
+      haze  #ffffff80  ->  #8891a2  medium grayish blue
+
     Palette in hex
 
     """
 
   with_tool(() => {
     rewritten = run_command("canyon --palette-only").stdout
-    expect run_command("canyon") == CommandResult { stdout: expected + rewritten }
+    expect run_command("canyon --over night") == CommandResult { stdout: expected + rewritten }
+  })
+}
+
+test "the background is white unless one is chosen" with scenarios {
+  with_tool(() => {
+    expect run_command("", input: "white = #ffe").stdout.contains("Over #fff (white)\n  none\n")
+  })
+}
+
+test "a background's clamps and mistakes are reported" with scenarios {
+  with_tool(() => {
+    clamped = run_command("canyon --over rgb(0,0,256)")
+    expect clamped.stdout.contains("haze  #ffffff80  ->  #8080ff  light blue")
+    expect clamped.stderr
+      == "swatch: --over: warning: blue 256 is outside 0 to 255, clamped to 255\n"
+
+    for (background, message) in [
+      ("haze", "the background has to be opaque"),
+      ("mix(night,day)", `no swatch is named "day"`),
+      ("hsl(0,0)", "expected a number for lightness"),
+    ] {
+      expect run_command("canyon --over {background}")
+        == CommandResult { exit_code: 2, stderr: "swatch: --over: error: {message}\n" }
+    }
   })
 }
 

@@ -19,6 +19,8 @@ pub type Palette {
 pub type Finding = clamped(Clamp) | mistake(Text)
 pub data Remark { line_number: Int, finding: Finding }
 
+pub data BadColor { message: Text }
+
 // A swatch that isn't resolved yet. If its expression couldn't be read, it still holds its name,
 // so that a line which uses it isn't blamed as well.
 data Entry { line_number: Int, name: Name? = none, expression: Expression? = none }
@@ -54,6 +56,16 @@ pub fn Palette.parse(text: Str, edit remarks: List<Remark>) -> Palette? {
   })
 
   Palette { lines, swatches, positions }
+}
+
+// Works out a color that's given outside the palette, and may use its names.
+pub fn Palette.evaluate(self, text: Str, edit clamps: List<Clamp>) -> Color {
+  parsed = expression.parse(text, edit clamps) catch e { fail BadColor { message: e.message } }
+  if unknown_names(parsed, @positions).first() is some(message) { fail BadColor { message } }
+
+  parsed.evaluate(name => {
+    if @positions.get(name.key) is some(at) { @swatches[at].color } else { css_color(name) }
+  }) else panic("every name was just found")
 }
 
 fn read_entry(line: Line, line_number: Int, edit remarks: List<Remark>) -> Entry {
@@ -97,16 +109,13 @@ fn resolve(
   var resolved: List<Color?> = List.filled(entries.size, none)
   for at in needs.postorder(List.filled_by(entries.size, index => index)) {
     entry = entries[at]
-    for name in entry.references() {
-      if not positions.has(name.key) and css_color(name) is none {
-        remarks.push(entry.mistake(unknown_name(name)))
-      }
-    }
+    parsed = entry.expression else continue
+    for message in unknown_names(parsed, positions) { remarks.push(entry.mistake(message)) }
 
     if cycles[at] is not none {
       remarks.push(entry.mistake("this swatch is defined in terms of itself"))
-    } else if entry.expression is some(known) {
-      resolved[at] = known.evaluate(name => {
+    } else {
+      resolved[at] = parsed.evaluate(name => {
         if positions.get(name.key) is some(other) { resolved[other] } else { css_color(name) }
       })
     }
@@ -115,7 +124,11 @@ fn resolve(
   resolved
 }
 
-fn unknown_name(name: Name) -> Text { "no swatch is named \"{name.text}\"" }
+// Returns a message for each name that's neither the palette's nor CSS's.
+fn unknown_names(parsed: Expression, positions: Map<Text, Int>) -> List<Text> {
+  unknown = parsed.names().filter(name => not positions.has(name.key) and css_color(name) is none)
+  unknown.map(name => "no swatch is named \"{name.text}\"")
+}
 
 // A name has no # or bracket, so this can only match one of CSS's names, such as white.
 fn css_color(name: Name) -> Color? {
