@@ -1,0 +1,17 @@
+#!/bin/sh
+# Runs a long chain of forward references, a long cycle and a number with a million digits.
+set -e
+
+awk 'BEGIN { for (i = 0; i < 200000; i++) printf "c%d = mix(c%d, c%d 30%%)\n", i, i + 1, i + 1 }' > chain
+
+{ cat chain; echo 'c200000 = #c838'; } | "$PROGRAM" --to hsl > out
+[ "$(grep -cF '= hsl(33.3 60% 50% / .533)' out)" = 200001 ]
+
+code=0
+{ cat chain; echo 'c200000 = c0'; } | "$PROGRAM" 2> err || code=$?
+[ "$code" = 1 ]
+[ "$(grep -c 'in terms of itself' err)" = 200001 ]
+
+{ printf 'rgb(255.'; head -c 1000000 /dev/zero | tr '\0' 0; echo '1 0 0)'; } > long
+[ "$("$PROGRAM" long --palette-only 2> err)" = '#f00' ]
+grep -q 'clamped to 255$' err
