@@ -27,7 +27,7 @@ data Entry { line_number: Int, name: Name? = none, expression: Expression? = non
 
 // Adds a remark for each clamp and each mistake, and returns none if there's a mistake.
 pub fn Palette.parse(text: Str, edit remarks: List<Remark>) -> Palette? {
-  lines = text.trim_prefix("\u{feff}").lines().map(each_line => Line.split(each_line))
+  lines = split_lines(text)
   var entries = List<Entry>(), positions = Map<Text, Int>()
   for index, line in lines {
     if not line.has_swatch() { continue }
@@ -66,6 +66,12 @@ pub fn Palette.evaluate(self, text: Str, edit clamps: List<Clamp>) -> Color {
   parsed.evaluate(name => {
     if @positions.get(name.key) is some(at) { @swatches[at].color } else { css_color(name) }
   }) else panic("every name was just found")
+}
+
+// A CR alone ends a line too, or a comment could swallow the swatches after it.
+fn split_lines(text: Str) -> List<Line> {
+  pieces = text.trim_prefix("\u{feff}").lines()
+  pieces.flat_map(piece => piece.split('\r').map(line => Line.split(line)))
 }
 
 fn read_entry(line: Line, line_number: Int, edit remarks: List<Remark>) -> Entry {

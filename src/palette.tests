@@ -28,6 +28,8 @@ test "a file from Windows is read" {
   expect outcome("\u{feff}a = #123\r\na\r\n") == ["123", "123"]
 }
 
+test "a comment ends at a CR" { expect outcome("// old Mac\ra = #123\r") == ["123"] }
+
 test "a clamp is reported once, on the line where it's written" {
   expect outcome("a\na = rgb(300 0 0)\na") == ["f00", "f00", "f00", "2: clamped 300"]
 }
