@@ -33,7 +33,7 @@ table lightness_word(lightness: Percent) -> Str {
 
 table hue_word(hue: Degrees, lightness: Percent) -> Str {
   0..=14    | _      => "red"
-  15..=44   | 0..=44 => "brown"
+  15..=44   | 0..=40 => "brown"
   15..=44   | _      => "orange"
   45..=69   | 0..=34 => "olive"
   45..=69   | _      => "yellow"
@@ -73,6 +73,7 @@ test shade {
   Color(255, 0, 0)     => "medium red"
   Color(255, 0, 1)     => "medium red"
   Color(139, 69, 19)   => "dark brown"
+  Color(207, 103, 14)  => "medium orange"
   Color(255, 255, 0)   => "medium yellow"
   Color(128, 128, 0)   => "dark olive"
   Color(144, 238, 144) => "light green"
