@@ -19,3 +19,17 @@
 5. Colors are grouped if they're really the same, and never otherwise.
 6. Over a background, a translucent color shows as the nearest eight-bit blend of the two.
 7. A line that can't be read or resolved is never dropped or guessed at.
+
+## Other rules
+- Every swatch is rounded to eight bits before it's mixed or compared, and a half rounds up.
+- Numbers are kept to six decimal places, but all their digits decide whether they're in range.
+  Exponents aren't read, and a hue's only unit is degrees (`30`, `30deg` or `30°`).
+- A mix's shares are clamped first, and then checked for adding up to 100%.
+- Black and white are grays. A gray's saturation of 0 does count in a mix.
+- In a mix, opacity weighs saturation and lightness but not hue, as in CSS.
+- A name can't hold a control character or any of `# % = : , / ( )`, and can't be defined twice.
+- A palette's own name hides CSS's everywhere, so `red = red` is an error.
+- `rgb()` is written with whole levels, and alpha as a number, never as a percentage.
+- A background is blended in sRGB levels, as in a browser, and not in linear light.
+- A palette is UTF-8. A rewrite ends its lines with LF, drops a byte-order mark, and replaces
+  control characters and direction marks in comments, apart from tabs.
