@@ -71,6 +71,7 @@ test "the report comes before the rewritten palette" with scenarios {
 test "the background is white unless one is chosen" with scenarios {
   with_tool(() => {
     expect run_command("", input: "white = #ffe").stdout.contains("Over #fff (white)\n  none\n")
+    expect run_command("canyon --over Black").stdout.contains("Over #000 (black)\n")
   })
 }
 

@@ -62,6 +62,8 @@ table transparency_word(alpha: u8) -> Str {
 }
 
 test describe {
+  Color(255, 0, 255, 64)    => "medium magenta, mostly transparent"
+  Color(153, 0, 51, 192)    => "dark crimson, mostly opaque"
   Color(0, 0, 0, 0)         => "black, fully transparent"
   Color(1, 1, 1, 1)         => "very dark gray, nearly transparent"
   Color(254, 254, 254, 254) => "very light gray, nearly opaque"
@@ -70,6 +72,10 @@ test describe {
 }
 
 test shade {
+  Color(154, 205, 50)  => "medium yellow-green"
+  Color(0, 255, 255)   => "medium cyan"
+  Color(138, 43, 226)  => "medium violet"
+  Color(255, 105, 180) => "light pink"
   Color(255, 0, 0)     => "medium red"
   Color(255, 0, 1)     => "medium red"
   Color(139, 69, 19)   => "dark brown"
