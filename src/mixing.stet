@@ -49,6 +49,15 @@ fn interpolate(from: Fraction, to: Fraction, weight: Fraction) -> Fraction {
 }
 
 fn mix_hues(from: Fraction, to: Fraction, share: Share) -> Fraction {
+  // The hue is on the shorter arc, when all three are measured in its own units.
+  spec start = from.part * to.whole * whole_mix
+  spec end = to.part * from.whole * whole_mix
+  claim result.whole == from.whole * to.whole * whole_mix
+  claim distance(start, result.part, result.whole) * whole_mix
+    == distance(start, end, result.whole) * share
+  claim distance(start, result.part, result.whole) + distance(result.part, end, result.whole)
+    == distance(start, end, result.whole)
+
   turn = from.whole * to.whole
   angle = mix_angles(from.part * to.whole, to.part * from.whole, turn, share)
   Fraction(angle, turn * whole_mix)
