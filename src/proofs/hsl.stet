@@ -1,0 +1,43 @@
+part of hsl
+
+pub proof fn a_color_comes_back(color: Color) {
+  claim Hsl.from_color(color).to_color(color.alpha) == color
+
+  exact = Hsl.from_color(color)
+  back = exact.to_color(color.alpha)
+  exact_level_rounds_to_itself(css_level(exact, :red), color.red, back.red)
+  exact_level_rounds_to_itself(css_level(exact, :green), color.green, back.green)
+  exact_level_rounds_to_itself(css_level(exact, :blue), color.blue, back.blue)
+}
+
+proof fn exact_level_rounds_to_itself(exact: Level, level: Int, rounded: Int) {
+  require exact.is_exactly(level), exact.rounds_to(rounded)
+  claim rounded == level
+}
+
+// In the units that `from_color` uses, a channel's slope says how far it is below the lightness.
+proof fn level_from_slope(hsl: Hsl, slope: Int, level: Int) {
+  require hsl.lightness.whole == 510
+  require hsl.saturation.whole == min(hsl.lightness.part, 510 - hsl.lightness.part)
+  require slope == 6 * (hsl.lightness.part - 2 * level)
+  claim level_at(hsl, slope, 6 * hsl.saturation.part).is_exactly(level)
+}
+
+proof fn rounding_down_first_is_harmless(
+  lowest: Int,
+  chroma: Int,
+  part: Int,
+  whole: Int,
+  half: Int,
+) {
+  require lowest >= 0, chroma >= 0, part >= 0, whole > 0, half > 0
+
+  spec risen = chroma / whole * part + chroma % whole * part / whole
+  spec level = (lowest + risen + half) / (2 * half)
+  claim -half * whole < 2 * level * half * whole - (lowest * whole + chroma * part) <= half * whole
+
+  prove chroma * part == chroma / whole * part * whole + chroma % whole * part
+  prove risen * whole <= chroma * part < (risen + 1) * whole
+  mul_monotonic(2 * half * level, lowest + risen + half, whole)
+  mul_monotonic(lowest + risen + half + 1, 2 * half * (level + 1), whole)
+}
