@@ -9,6 +9,7 @@ pub data Hsl { hue: Fraction?, saturation: Fraction, lightness: Fraction }
 
 // The fractions aren't reduced: one part of each stands for one level of a channel.
 pub fn Hsl.from_color(color: Color) -> Hsl {
+  claim never panics
   claim (result.hue is none) == color.is_gray()
 
   // CSS's formula gives each channel back with nothing to round, so this is the color's own HSL.
@@ -48,6 +49,7 @@ pub fn Hsl.from_color(color: Color) -> Hsl {
 pub fn Hsl.to_color(self, alpha: u8) -> Color {
   claim every primary: Primary { css_level(self, primary).rounds_to(primary.level_in(result)) }
   claim result.alpha == alpha
+  claim never panics
 
   hue = @hue else Fraction(0, 1)
   Color {
@@ -77,6 +79,7 @@ fn strength(hue: Fraction, primary: Sixths) -> Fraction {
 
 // Returns the channel that's `rise` of the way from the color's lowest channel to its highest.
 fn Hsl.channel(self, rise: Fraction) -> u8 {
+  claim never panics
   claim level_at(self, rise.whole - 2 * rise.part, rise.whole).rounds_to(result)
 
   // Amounts are in units of 1 / (510 * half_level), so that rounding needs no fraction.
@@ -87,6 +90,8 @@ fn Hsl.channel(self, rise: Fraction) -> u8 {
 
   // This is chroma * rise, rounded down, without the product that would overflow.
   risen = chroma / rise.whole * rise.part + chroma % rise.whole * rise.part / rise.whole
+  prove 0 <= risen <= chroma by { share_is_within(chroma, rise.part, rise.whole) }
+  prove 0 <= lowest and lowest + chroma <= 510 * half_level
   proof rounding_down_first_is_harmless(lowest, chroma, rise.part, rise.whole, half_level)
   u8((lowest + risen + half_level) / (2 * half_level))
 }

@@ -1,7 +1,9 @@
 // Mixes two colors in HSL, as CSS's color-mix(in hsl, …) does.
+part proofs/mixing
+
 import ./color { Color }
 import ./fraction { Fraction }
-import ./hsl { Hsl }
+import ./hsl { Hsl, Primary, css_level, css_slope }
 import ./number
 
 pub const whole_mix = 100 * number.one
@@ -11,6 +13,14 @@ pub type Share = Int where 0 <= it <= whole_mix
 
 // `share` is the second color's, and the first has the rest.
 pub fn mix(first: Color, second: Color, share: Share) -> Color {
+  claim never panics
+
+  // The channels are those of `mix_hsl`, rounded once, and the alpha is the nearest to the mean.
+  claim result == mix_hsl(first, second, share).to_color(result.alpha)
+  claim -whole_mix
+    < 2 * ((result.alpha - first.alpha) * whole_mix - (second.alpha - first.alpha) * share)
+    <= whole_mix
+
   alpha = Fraction(first.alpha * (whole_mix - share) + second.alpha * share, 255 * whole_mix)
   mix_hsl(first, second, share).to_color(alpha.to_byte())
 }
@@ -23,6 +33,13 @@ fn mix_hsl(first: Color, second: Color, share: Share) -> Hsl {
     result.hue == mix_hues(from, to, share)
   }
 
+  // Saturation and lightness are means, weighted by share and opacity.
+  spec weights = weights_of(first, second, share)
+  spec of_first = Hsl.from_color(first)
+  spec of_second = Hsl.from_color(second)
+  claim is_mean(result.saturation, of_first.saturation, of_second.saturation, weights)
+  claim is_mean(result.lightness, of_first.lightness, of_second.lightness, weights)
+
   (a, b) = (Hsl.from_color(first), Hsl.from_color(second))
   hue: Fraction? = match (a.hue, b.hue) {
     (some(from), some(to)) => mix_hues(from, to, share)
@@ -30,6 +47,7 @@ fn mix_hsl(first: Color, second: Color, share: Share) -> Hsl {
   }
 
   weight = visible_share(first.alpha, second.alpha, share)
+  prove weights == (weight.whole - weight.part, weight.part)
   Hsl {
     hue,
     saturation: interpolate(a.saturation, b.saturation, weight),
@@ -44,6 +62,11 @@ fn visible_share(first_alpha: u8, second_alpha: u8, share: Share) -> Fraction {
 }
 
 fn interpolate(from: Fraction, to: Fraction, weight: Fraction) -> Fraction {
+  proved require from.whole <= 510, to.whole <= 510, weight.whole <= 255 * whole_mix
+  claim never panics
+  claim is_mean(result, from, to, (weight.whole - weight.part, weight.part))
+
+  proof mean_fits(from, to, weight)
   part = from.part * to.whole * (weight.whole - weight.part) + to.part * from.whole * weight.part
   Fraction(part, from.whole * to.whole * weight.whole)
 }
@@ -80,3 +103,14 @@ fn mix_angles(from: Int, to: Int, turn: Int, share: Share) -> Int {
 }
 
 spec fn distance(a: Int, b: Int, turn: Int) -> Int { min((a - b).abs(), turn - (a - b).abs()) }
+
+spec fn weights_of(first: Color, second: Color, share: Share) -> (Int, Int) {
+  visible = (first.alpha * (whole_mix - share), second.alpha * share)
+  if visible == (0, 0) { (whole_mix - share, share) } else { visible }
+}
+
+spec fn is_mean(mean: Fraction, a: Fraction, b: Fraction, weights: (Int, Int)) -> Bool {
+  opaque
+  mean.part * a.whole * b.whole * (weights.0 + weights.1)
+    == mean.whole * (a.part * b.whole * weights.0 + b.part * a.whole * weights.1)
+}

@@ -41,3 +41,41 @@ proof fn rounding_down_first_is_harmless(
   mul_monotonic(2 * half * level, lowest + risen + half, whole)
   mul_monotonic(lowest + risen + half + 1, 2 * half * (level + 1), whole)
 }
+
+// A primary's slope falls as its level rises.
+pub proof fn hue_ranks_channels(color: Color, a: Primary, b: Primary) {
+  claim if Hsl.from_color(color).hue is some(hue) {
+    css_slope(hue.part, hue.whole, b) - css_slope(hue.part, hue.whole, a)
+      == 12 * (a.level_in(color) - b.level_in(color))
+  }
+
+  claim if color.is_gray() { Hsl.from_color(color).saturation.part == 0 }
+}
+
+pub proof fn channels_follow_hue(hsl: Hsl, alpha: u8, a: Primary, b: Primary) {
+  require hsl.saturation.part == 0
+    or (hsl.hue is some(hue)
+      and css_slope(hue.part, hue.whole, a) <= css_slope(hue.part, hue.whole, b))
+  claim a.level_in(hsl.to_color(alpha)) >= b.level_in(hsl.to_color(alpha))
+
+  color = hsl.to_color(alpha)
+  rounding_keeps_order(css_level(hsl, a), css_level(hsl, b), a.level_in(color), b.level_in(color))
+}
+
+proof fn rounding_keeps_order(high: Level, low: Level, high_level: Int, low_level: Int) {
+  require high.whole == low.whole, high.part >= low.part
+  require high.rounds_to(high_level), low.rounds_to(low_level)
+  claim high_level >= low_level
+}
+
+pub proof fn slope_scales(angle: Int, turn: Int, scale: Int) {
+  require scale > 0
+  claim every primary: Primary {
+    css_slope(angle * scale, turn * scale, primary) == css_slope(angle, turn, primary) * scale
+  }
+}
+
+proof fn share_is_within(amount: Int, part: Int, whole: Int) {
+  require amount >= 0, 0 <= part <= whole, whole > 0
+  claim 0 <= amount / whole * part + amount % whole * part / whole <= amount
+}
