@@ -1,7 +1,7 @@
 // What a swatch is set to: a color, a name, or a mix of two of those.
 import scan { Scanner }
 import unicode
-import ./clamping { Clamp }
+import ./clamping { Amount, Clamp }
 import ./color { Color }
 import ./literal
 import ./mixing { Share, whole_mix }
@@ -16,6 +16,8 @@ pub type Expression = single(Operand) | mix(Operand, Operand, Share)
 
 // Clamps are recorded even if the rest of the text turns out to be wrong.
 pub fn parse(text: Str, edit clamps: List<Clamp>) -> Expression {
+  claim every Amount.within(_, _, recorded) returned _ { recorded.is_prefix_of(clamps) }
+
   var input = scan.new(text)
   expression: Expression = if eat_mix_opening(edit input) {
     read_mix(edit input, edit clamps)
@@ -74,8 +76,7 @@ fn read_mix(edit input: Scanner, edit clamps: List<Clamp>) -> Expression {
 }
 
 fn eat_share(edit input: Scanner, edit clamps: List<Clamp>) -> Share? {
-  var ahead = copy input
-  if not literal.next_word(edit ahead).ends_with("%") { return none }
+  if not literal.peek_word(input).ends_with("%") { return none }
   literal.read_amount(edit input, "share", :percent, edit clamps).part
 }
 

@@ -17,6 +17,11 @@ pub fn next_word(edit input: Scanner) -> Str {
   input.eat_until_one_of(word_ends)
 }
 
+pub fn peek_word(input: Scanner) -> Str {
+  var ahead = copy input
+  next_word(edit ahead)
+}
+
 // Returns none, and consumes nothing, if what comes next isn't one of these notations.
 pub fn eat(edit input: Scanner, edit clamps: List<Clamp>) -> Color? {
   start = input
@@ -80,6 +85,22 @@ pub fn read_amount(
   bare: Scale,
   edit clamps: List<Clamp>,
 ) -> Fraction {
+  spec word = peek_word(old input)
+  spec digits = word.bytes.strip_suffix("%") else word.bytes
+  claim succeeds == number.is_number(digits)
+
+  // A number is reported exactly when, with all of its digits, it's outside its range.
+  spec top = if word.ends_with("%") { 100 } else { bare.top / number.one }
+  spec exact = number.exact_value(digits)
+  claim if succeeds and (exact.side_of(0) < 0 or exact.side_of(top) > 0) {
+    clamps.last() is some(clamp)
+      and clamps == old clamps + [clamp]
+      and clamp.role == role
+      and clamp.written == word
+  } else {
+    clamps == old clamps
+  }
+
   written = next_word(edit input)
   value = number.parse(written.trim_suffix("%")) else fail not_a_number(input, role, written)
   scale: Scale = if written.ends_with("%") { :percent } else { bare }

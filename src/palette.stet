@@ -1,7 +1,7 @@
 // Reads a palette, and resolves the names in it.
 import colors
 import graph { Graph }
-import ./clamping { Clamp }
+import ./clamping { Amount, Clamp }
 import ./color { Color }
 import ./expression { Expression, Name }
 import ./line { Line }
@@ -27,9 +27,13 @@ data Entry { line_number: Int, name: Name? = none, expression: Expression? = non
 
 // Adds a remark for each clamp and each mistake, and returns none if there's a mistake.
 pub fn Palette.parse(text: Str, edit remarks: List<Remark>) -> Palette? {
+  claim reports_every_clamp(remarks)
+
   lines = split_lines(text)
   var entries = List<Entry>(), positions = Map<Text, Int>()
   for index, line in lines {
+    invariant reports_every_clamp(remarks)
+
     if not line.has_swatch() { continue }
 
     entry = read_entry(line, index + 1, edit remarks)
@@ -60,6 +64,8 @@ pub fn Palette.parse(text: Str, edit remarks: List<Remark>) -> Palette? {
 
 // Works out a color that's given outside the palette, and may use its names.
 pub fn Palette.evaluate(self, text: Str, edit clamps: List<Clamp>) -> Color {
+  claim every Amount.within(_, _, recorded) returned _ { recorded.is_prefix_of(clamps) }
+
   parsed = expression.parse(text, edit clamps) catch e { fail BadColor { message: e.message } }
   if unknown_names(parsed, @positions).first() is some(message) { fail BadColor { message } }
 
@@ -75,6 +81,13 @@ fn split_lines(text: Str) -> List<Line> {
 }
 
 fn read_entry(line: Line, line_number: Int, edit remarks: List<Remark>) -> Entry {
+  claim (old remarks).is_prefix_of(remarks)
+  claim every Amount.within(_, _, recorded) returned _ {
+    every clamp in recorded {
+      remarks.has(Remark { line_number, finding: :clamped(clamp) })
+    }
+  }
+
   var entry = Entry { line_number }, clamps = List<Clamp>()
   if line.name() is some(written) {
     entry.name = some(expression.parse_name(written)) catch e {
@@ -107,6 +120,8 @@ fn resolve(
   positions: Map<Text, Int>,
   edit remarks: List<Remark>,
 ) -> List<Color?> {
+  claim (old remarks).is_prefix_of(remarks)
+
   needs = Graph.of(entries, (edges, entry) => {
     edges.add_all(entry.references().filter_map(name => positions.get(name.key)))
   })
@@ -140,4 +155,13 @@ fn unknown_names(parsed: Expression, positions: Map<Text, Int>) -> List<Text> {
 fn css_color(name: Name) -> Color? {
   found = try colors.parse(name.key)
   Color(found.red(), found.green(), found.blue(), found.alpha())
+}
+
+// Whether there's a remark for each clamp that has been recorded so far, at any depth.
+spec fn reports_every_clamp(remarks: [Remark]) -> Bool {
+  every Amount.within(_, _, recorded) returned _ {
+    every clamp in recorded {
+      any remark in remarks { remark.finding == :clamped(clamp) }
+    }
+  }
 }
