@@ -57,7 +57,7 @@ the first run prints:
 
 Warnings and errors go to standard error. The exit code is 0 even if values were clamped, 1 for
 mistakes in the palette (nothing is rewritten), 2 for a wrong option or unreadable input, and 3 if
-output was lost.
+output or a warning was lost. If a warning can't be written, nothing is printed after it.
 
 ## Palettes
 A line is `name = color`, `name: color` or a color alone, and `//` starts a comment. A name may have

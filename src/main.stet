@@ -2,6 +2,7 @@
 import cli
 import io
 import system
+import unix { Stderr }
 import ./clamping { Clamp }
 import ./color { Color }
 import ./notation { Notation }
@@ -28,6 +29,16 @@ table Failure      | exit_code: u8 {
 
 fn complain(message: Str) { Log.line("swatch: {system.unquoted_line(message)}") }
 
+// Unlike a complaint, a warning leaves no trace in the exit code. So if it can't be written, the
+// tool stops, and doesn't print a color that was changed unannounced.
+fn warn(place: Str, clamp: Clamp) {
+  claim if succeeds { Stderr.write returned :done }
+
+  // A clamp quotes only a valid number, so there is nothing to escape.
+  written = Stderr.write("swatch: {place}: warning: {clamp.message()}\n")
+  if written is :failed(_) { fail Failure.lost_output }
+}
+
 fn read_input(file: cli.FileOrDash?) -> Text {
   bytes = io.reader_or_stdin(file?.path()).read_all() catch e {
     complain("{e}")
@@ -45,7 +56,7 @@ fn parse_palette(text: Str) -> Palette {
   parsed = Palette.parse(text, edit remarks)
   for remark in remarks {
     match remark.finding {
-      :clamped(clamp) => complain("line {remark.line_number}: warning: {clamp.message()}")
+      :clamped(clamp) => warn("line {remark.line_number}", clamp)
       :mistake(message) => complain("line {remark.line_number}: error: {message}")
     }
   }
@@ -60,7 +71,7 @@ fn choose_background(parsed: Palette, text: Str) -> Color {
     none
   }
 
-  for clamp in clamps { complain("--over: warning: {clamp.message()}") }
+  for clamp in clamps { warn("--over", clamp) }
 
   background = found else fail Failure.bad_background
   if not background.is_opaque() {

@@ -21,3 +21,11 @@ echo 'ochre = #c8' > wrong
 expect_exit 1 "$PROGRAM" wrong
 expect_exit 2 "$PROGRAM" missing
 expect_exit 3 "$PROGRAM" in > /dev/full
+
+# A clamped color isn't printed if its warning was lost.
+echo 'hot = rgb(300 0 0)' > hot
+expect_exit 3 sh -c '"$PROGRAM" hot 2> /dev/full' > out
+[ ! -s out ]
+expect_exit 3 sh -c '"$PROGRAM" in --over "rgb(300 0 0)" 2> /dev/full' > out
+[ ! -s out ]
+expect_exit 0 sh -c '"$PROGRAM" in 2> /dev/full' > out
