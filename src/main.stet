@@ -71,7 +71,11 @@ fn choose_background(parsed: Palette, text: Str) -> Color {
     none
   }
 
-  for clamp in clamps { warn("--over", clamp) }
+  for at, clamp in clamps {
+    invariant every earlier in clamps[..at] { warn("--over", earlier) returned _ }
+
+    warn("--over", clamp)
+  }
 
   background = found else fail Failure.bad_background
   if not background.is_opaque() {
@@ -83,6 +87,23 @@ fn choose_background(parsed: Palette, text: Str) -> Color {
 }
 
 fn run(options: Options) {
+  claim never uses Stdout except [io.with_stdout]
+
+  // Nothing is printed until each clamp, in the palette or the background, has had its warning.
+  claim before io.with_stdout(_) {
+    every Palette.parse(_, remarks) returned _ {
+      every remark in remarks {
+        if remark.finding is :clamped(clamp) { warn("line {remark.line_number}", clamp) returned _ }
+      }
+    }
+  }
+
+  claim before io.with_stdout(_) {
+    every Palette.evaluate(_, _, clamps) returned _ {
+      every clamp in clamps { warn("--over", clamp) returned _ }
+    }
+  }
+
   text = read_input(options.file)
   parsed = parse_palette(text)
   background = choose_background(parsed, options.over)
