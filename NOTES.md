@@ -31,5 +31,6 @@
 - A palette's own name hides CSS's everywhere, so `red = red` is an error.
 - `rgb()` is written with whole levels, and alpha as a number, never as a percentage.
 - A background is blended in sRGB levels, as in a browser, and not in linear light.
-- A palette is UTF-8. A rewrite ends its lines with LF, drops a byte-order mark, and replaces
-  control characters and direction marks in comments, apart from tabs.
+- A palette is UTF-8. A rewrite ends its lines with LF, drops a byte-order mark, writes a form
+  feed as a space, and replaces other control characters and direction marks in comments, apart
+  from tabs. A line may end with LF, CR LF or CR.

@@ -77,7 +77,11 @@ pub fn Palette.evaluate(self, text: Str, edit clamps: List<Clamp>) -> Color {
 // A CR alone ends a line too, or a comment could swallow the swatches after it.
 fn split_lines(text: Str) -> List<Line> {
   pieces = text.trim_prefix("\u{feff}").lines()
-  pieces.flat_map(piece => piece.split('\r').map(line => Line.split(line)))
+  var lines = pieces.flat_map(piece => piece.split('\r').map(line => Line.split(line)))
+
+  // Like a last LF, a last CR doesn't start another line.
+  if text.ends_with("\r") { _ = lines.pop() }
+  lines
 }
 
 fn read_entry(line: Line, line_number: Int, edit remarks: List<Remark>) -> Entry {

@@ -19,6 +19,8 @@ pub fn rewrite(palette: Palette, notation: Notation) -> Text {
 }
 
 // Other people write a shared palette's comments, so those mustn't be able to control a terminal.
+// A form feed is read as a space, so any other stand-in for it would spoil its line.
 fn printable(text: Str) -> Text {
-  text.split('\t').map(piece => printf.replace_control_chars(piece)).join("\t")
+  spaced = text.replace("\u{c}", " ")
+  spaced.split('\t').map(piece => printf.replace_control_chars(piece)).join("\t")
 }

@@ -1,0 +1,90 @@
+import ./palette { Remark }
+
+fn rewritten(text: Str, notation: Notation = :hex) -> Text? {
+  var remarks = List<Remark>()
+  rewrite(try Palette.parse(text, edit remarks), notation)
+}
+
+table Gap   | typed: Str | kept: Str {
+  nothing   | ""         | ""
+  spaces    | "  "       | "  "
+  tab       | "\t"       | "\t"
+  form_feed | " \u{c}"   | "  "
+}
+
+table Value | typed: Str                | kept: Str {
+  hex       | "#CC8833"                 | "#c83"
+  rgb       | "rgb(300 0 0 / 20%)"      | "#f003"
+  hsl       | "hsla(240°, 100%, 50%,1)" | "#00f"
+  name      | "White"                   | "#fff"
+  mix       | "mix(red, #0f0 50%)"      | "#ff0"
+}
+
+table Comment | typed: Str              | kept: Str {
+  absent      | ""                      | ""
+  empty       | "//"                    | "//"
+  swatch      | "// a = #FFFFFF // b: " | "// a = #FFFFFF // b: "
+  accented    | "//\tbrûlée"            | "//\tbrûlée"
+  escape      | "// \u{1b}[0m\u{202e}"  | "// \u{fffd}[0m\u{fffd}"
+}
+
+table Ending | typed: Str {
+  lf         | "\n"
+  cr_lf      | "\r\n"
+  cr         | "\r"
+}
+
+type Content = blank | bare(Value) | named(Gap, has_colon: Bool, Gap, Value)
+data DrawnLine { indent: Gap, content: Content, gap: Gap, comment: Comment }
+
+// Returns the line as it's typed, and as a rewrite in hex has to give it.
+fn DrawnLine.texts(self, index: Int) -> (Text, Text) {
+  (typed, kept) = match @content {
+    :blank => ("", "")
+    :bare(value) => ("{value.typed}", "{value.kept}")
+    :named(before, has_colon, after, value) => {
+      name = "Terre  Brûlée {index}"
+      separator = if has_colon { ":" } else { "=" }
+      (
+        "{name} {before.typed}{separator}{after.typed}{value.typed}",
+        "{name} {before.kept}{separator}{after.kept}{value.kept}",
+      )
+    }
+  }
+
+  (
+    "{@indent.typed}{typed}{@gap.typed}{@comment.typed}",
+    "{@indent.kept}{kept}{@gap.kept}{@comment.kept}",
+  )
+}
+
+test "a rewrite keeps every line, name, space and comment" (
+  lines: List<DrawnLine>,
+  ending: Ending,
+  has_mark: Bool,
+  notation: Notation,
+) {
+  var typed = if has_mark { "\u{feff}" } else { "" }, expected = ""
+  for index, line in lines {
+    texts = line.texts(index)
+    typed.add("{texts.0}{ending.typed}")
+    expected.add("{texts.1}\n")
+  }
+
+  expect rewritten(typed) == expected
+  expect rewritten(rewritten(typed, notation) else "refused") == expected
+}
+
+test "any run of line endings keeps its count of lines" {
+  var typed = ""
+  for _ in 0..5 { typed.add(each("", "\r", "\n", "// a")) }
+
+  var expected = typed.replace("\r\n", "\n").replace("\r", "\n")
+  if expected.ends_with("a") { expected.add("\n") }
+  expect rewritten(typed) == expected
+}
+
+test rewritten {
+  "a = #123\r"                           => "a = #123\n"
+  "\u{c}\na \u{c}b =\u{c}#123\u{c}\na b" => " \na  b = #123 \n#123\n"
+}
