@@ -29,10 +29,21 @@ data Entry { line_number: Int, name: Name? = none, expression: Expression? = non
 pub fn Palette.parse(text: Str, edit remarks: List<Remark>) -> Palette? {
   claim reports_every_clamp(remarks)
 
+  // A palette is refused exactly when a mistake is reported.
+  claim (result is none) == has_mistake(remarks)
+
+  // Otherwise each line with more than a comment is one swatch.
+  claim if result is some(parsed) { parsed.lines == split_lines(text) }
+  claim if result is some(parsed) {
+    parsed.swatches.map(swatch => swatch.line_number - 1) == swatch_lines(parsed.lines)
+  }
+
   lines = split_lines(text)
   var entries = List<Entry>(), positions = Map<Text, Int>()
   for index, line in lines {
     invariant reports_every_clamp(remarks)
+    invariant entries.map(entry => entry.line_number - 1)
+      == range_list(0, index).filter(at => lines[at].has_swatch())
 
     if not line.has_swatch() { continue }
 
@@ -168,4 +179,12 @@ spec fn reports_every_clamp(remarks: [Remark]) -> Bool {
       any remark in remarks { remark.finding == :clamped(clamp) }
     }
   }
+}
+
+spec fn has_mistake(remarks: [Remark]) -> Bool {
+  any remark in remarks { remark.finding is :mistake(_) }
+}
+
+spec fn swatch_lines(lines: [Line]) -> [Int] {
+  range_list(0, lines.size).filter(at => lines[at].has_swatch())
 }
