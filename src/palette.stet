@@ -1,10 +1,13 @@
 // Reads a palette, and resolves the names in it.
+part proofs/palette
+
 import colors
 import graph { Graph }
 import ./clamping { Amount, Clamp }
 import ./color { Color }
-import ./expression { Expression, Name }
+import ./expression { Expression, Name, Operand }
 import ./line { Line }
+import ./mixing
 
 pub data Swatch { line_number: Int, name: Text?, color: Color }
 
@@ -38,12 +41,29 @@ pub fn Palette.parse(text: Str, edit remarks: List<Remark>) -> Palette? {
     parsed.swatches.map(swatch => swatch.line_number - 1) == swatch_lines(parsed.lines)
   }
 
+  // Nothing is guessed: a swatch has the name and the color that its line gives it.
+  claim if result is some(parsed) {
+    every at, swatch in parsed.swatches {
+      parsed.has_as_written(at, parsed.lines[swatch.line_number - 1])
+    }
+  }
+
+  // A name stands only for the swatch that has it.
+  claim if result is some(parsed) {
+    every key, at in parsed.positions {
+      0 <= at < parsed.swatches.size
+        and name_on(parsed.lines[parsed.swatches[at].line_number - 1])?.key == key
+    }
+  }
+
   lines = split_lines(text)
   var entries = List<Entry>(), positions = Map<Text, Int>()
   for index, line in lines {
     invariant reports_every_clamp(remarks)
     invariant entries.map(entry => entry.line_number - 1)
       == range_list(0, index).filter(at => lines[at].has_swatch())
+    invariant are_read_from(entries, lines) and finds_only_its_own(positions, entries)
+    invariant has_mistake(remarks) or finds_every_name(positions, entries, lines)
 
     if not line.has_swatch() { continue }
 
@@ -70,15 +90,28 @@ pub fn Palette.parse(text: Str, edit remarks: List<Remark>) -> Palette? {
     color: resolved[at] else panic("only a mistake leaves a swatch unresolved"),
   })
 
+  prove resolved == swatches.map(swatch => some(swatch.color))
+  prove finds_every_name(positions, entries, lines)
   Palette { lines, swatches, positions }
 }
 
 // Works out a color that's given outside the palette, and may use its names.
 pub fn Palette.evaluate(self, text: Str, edit clamps: List<Clamp>) -> Color {
+  proved require clamps.is_empty()
+
   claim every Amount.within(_, _, recorded) returned _ { recorded.is_prefix_of(clamps) }
+  claim if succeeds { @color_said_by(text) == result }
 
   parsed = expression.parse(text, edit clamps) catch e { fail BadColor { message: e.message } }
   if unknown_names(parsed, @positions).first() is some(message) { fail BadColor { message } }
+
+  prove expression_in(text) == parsed
+  prove every name: Name {
+    if @positions.get(name.key) is some(at) and 0 <= at < @swatches.size {
+      operand_meaning(:name(name), @positions, @swatches.map(swatch => some(swatch.color)))
+        == @swatches[at].color
+    }
+  }
 
   parsed.evaluate(name => {
     if @positions.get(name.key) is some(at) { @swatches[at].color } else { css_color(name) }
@@ -96,6 +129,8 @@ fn split_lines(text: Str) -> List<Line> {
 }
 
 fn read_entry(line: Line, line_number: Int, edit remarks: List<Remark>) -> Entry {
+  claim result.line_number == line_number and is_read_from(result, line)
+  claim if line.name() is not none and result.name is none { has_mistake(remarks) }
   claim (old remarks).is_prefix_of(remarks)
   claim every Amount.within(_, _, recorded) returned _ {
     every clamp in recorded {
@@ -116,10 +151,7 @@ fn read_entry(line: Line, line_number: Int, edit remarks: List<Remark>) -> Entry
     none
   }
 
-  for clamp in take clamps {
-    remarks.push(Remark { line_number, finding: :clamped(clamp) })
-  }
-
+  remarks.append(clamps.map(clamp => Remark { line_number, finding: :clamped(clamp) }))
   entry
 }
 
@@ -136,6 +168,7 @@ fn resolve(
   edit remarks: List<Remark>,
 ) -> List<Color?> {
   claim (old remarks).is_prefix_of(remarks)
+  claim result.size == entries.size and agree(entries, positions, result)
 
   needs = Graph.of(entries, (edges, entry) => {
     edges.add_all(entry.references().filter_map(name => positions.get(name.key)))
@@ -144,6 +177,8 @@ fn resolve(
   cycles = needs.cycles()
   var resolved: List<Color?> = List.filled(entries.size, none)
   for at in needs.postorder(List.filled_by(entries.size, index => index)) {
+    invariant resolved.size == entries.size and agree(entries, positions, resolved)
+
     entry = entries[at]
     parsed = entry.expression else continue
     for message in unknown_names(parsed, positions) { remarks.push(entry.mistake(message)) }
@@ -187,4 +222,52 @@ spec fn has_mistake(remarks: [Remark]) -> Bool {
 
 spec fn swatch_lines(lines: [Line]) -> [Int] {
   range_list(0, lines.size).filter(at => lines[at].has_swatch())
+}
+
+// Whether a swatch has its line's name, is found by it, and has the color that its line says.
+spec fn Palette.has_as_written(self, at: Int, line: Line) -> Bool {
+  swatch = @swatches.get(at) else return false
+  is_named = if line.name() is none {
+    swatch.name is none
+  } else {
+    name_on(line) is some(name) and swatch.name == name.text and @positions.get(name.key) == at
+  }
+
+  is_named and @color_said_by(line.value) == swatch.color
+}
+
+spec fn Palette.color_said_by(self, text: Str) -> Color? {
+  meaning(try expression_in(text), @positions, @swatches.map(swatch => some(swatch.color)))
+}
+
+spec fn meaning(parsed: Expression, positions: Map<Text, Int>, known: [Color?]) -> Color? {
+  match parsed {
+    :single(operand) => operand_meaning(operand, positions, known)
+    :mix(first, second, share) => mixing.mix(
+      try operand_meaning(first, positions, known),
+      try operand_meaning(second, positions, known),
+      share,
+    )
+  }
+}
+
+spec fn operand_meaning(operand: Operand, positions: Map<Text, Int>, known: [Color?]) -> Color? {
+  match operand {
+    :color(color) => color
+    :name(name) => if positions.get(name.key) is some(at) {
+      try known.get(at)
+    } else {
+      css_color(name)
+    }
+  }
+}
+
+// These two are for claims, which can't make a call that fails or that edits its argument.
+fn name_on(line: Line) -> Name? {
+  some(expression.parse_name(try line.name())) catch _ { none }
+}
+
+fn expression_in(text: Str) -> Expression? {
+  var clamps = List<Clamp>()
+  some(expression.parse(text, edit clamps)) catch _ { none }
 }
