@@ -18,6 +18,11 @@ pub type Palette {
   pub readonly swatches: List<Swatch>,
   positions: Map<Text, Int>,  // This finds a swatch by its name's key.
 }
+  // No two swatches share a line.
+  claim every at, swatch in @swatches {
+    1 <= swatch.line_number <= @lines.size
+      and every earlier in @swatches[..at] { earlier.line_number < swatch.line_number }
+  }
 
 pub type Finding = clamped(Clamp) | mistake(Text)
 pub data Remark { line_number: Int, finding: Finding }
@@ -63,6 +68,11 @@ pub fn Palette.parse(text: Str, edit remarks: List<Remark>) -> Palette? {
     invariant entries.map(entry => entry.line_number - 1)
       == range_list(0, index).filter(at => lines[at].has_swatch())
     invariant are_read_from(entries, lines) and finds_only_its_own(positions, entries)
+    invariant every at, entry in entries {
+      entry.line_number <= index
+        and every earlier in entries[..at] { earlier.line_number < entry.line_number }
+    }
+
     invariant has_mistake(remarks) or finds_every_name(positions, entries, lines)
 
     if not line.has_swatch() { continue }
