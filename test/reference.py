@@ -1,73 +1,26 @@
 #!/usr/bin/env python3
-"""Compares the built program with CSS Color's formulas, in exact fractions, on a random palette."""
-import math
+"""Compares all that the built program prints about a random palette with model.py."""
 import os
 import random
 import re
 import subprocess
 from fractions import Fraction as F
+from functools import cache
+
+from model import mix, over, read, read_amount, shade, transparency
 
 rng = random.Random(2)
 
 
-def to_bytes(channels):
-    return tuple(math.floor(255 * channel + F(1, 2)) for channel in channels)
-
-
-def from_hsl(hue, saturation, lightness):
-    spread = saturation * min(lightness, 1 - lightness)
-    positions = [(offset + F(hue) / 30) % 12 for offset in (0, 8, 4)]
-    return [lightness - spread * max(-1, min(k - 3, 9 - k, 1)) for k in positions]
-
-
-def to_hsla(color):
-    red, green, blue, alpha = (F(level, 255) for level in color)
-    high, low = max(red, green, blue), min(red, green, blue)
-    lightness, chroma = (high + low) / 2, high - low
-    if chroma == 0:
-        return None, 0, lightness, alpha
-    sixths = {
-        red: (green - blue) / chroma,
-        green: (blue - red) / chroma + 2,
-        blue: (red - green) / chroma + 4,
-    }[high]
-    return sixths * 60 % 360, (high - lightness) / min(lightness, 1 - lightness), lightness, alpha
-
-
-def mix(first, second, share):
-    def between(a, b):
-        return a + (b - a) * share
-
-    (h1, s1, l1, a1), (h2, s2, l2, a2) = to_hsla(first), to_hsla(second)
-    if h1 is None or h2 is None:
-        hue = h1 or h2 or 0
-    else:
-        hue = between(h1, min((h2, h2 - 360, h2 + 360), key=lambda h: abs(h - h1)))
-    alpha = between(a1, a2)
-    if alpha == 0:
-        saturation, lightness = between(s1, s2), between(l1, l2)
-    else:
-        saturation, lightness = between(s1 * a1, s2 * a2) / alpha, between(l1 * a1, l2 * a2) / alpha
-    return to_bytes(from_hsl(hue, saturation, lightness) + [alpha])
-
-
-def read(text):
-    """Returns a literal's four channels, and how many of its values are out of range."""
-    if text.startswith("#"):
-        digits = text[1:] if len(text) > 5 else "".join(2 * digit for digit in text[1:])
-        return tuple(bytes.fromhex(digits.ljust(8, "f"))), 0
-    numbers = (re.findall(r"([-.\d]+)(%?)", text) + [("1", "")])[:4]
-    tops = (255, 255, 255, 1)
-    values = [F(digits) / (100 if percent else top) for (digits, percent), top in zip(numbers, tops)]
-    is_hsl = text.startswith("hsl")
-    ranged = values[1:] if is_hsl else values
-    kept = [min(max(value, 0), 1) for value in ranged]
-    channels = from_hsl(numbers[0][0], *kept[:2]) + kept[2:] if is_hsl else kept
-    return to_bytes(channels), sum(not 0 <= value <= 1 for value in ranged)
-
-
 def number(top):
+    if rng.random() < 0.02:
+        return rng.choice((f"{top}.0000000001", f"{top - 1}.9999999999", "-.0000000001", "9" * 25))
     return f"{rng.uniform(-0.1 * top, 1.1 * top):.{rng.choice((0, 0, 1, 2, 6))}f}"
+
+
+def random_hue():
+    turns = rng.choice((0, 0, 0, 10**20, -10**20))
+    return f"{360 * turns + rng.randrange(-72, 792)}{rng.choice(('', '', '.5', '.25', '.123456'))}"
 
 
 def random_literal():
@@ -75,36 +28,98 @@ def random_literal():
     return rng.choice((
         "#" + "".join(rng.choices("08cF", k=rng.choice((3, 4, 6, 8)))),
         f"rgb({number(255)} {number(100)}% {number(255)}{alpha})",
-        f"hsl({number(720)} {number(100)}% {number(100)}%{alpha})",
+        f"hsl({random_hue()} {number(100)}% {number(100)}%{alpha})",
     ))
 
 
-palette, colors, clamped_lines = "", [], []
-for index in range(10_000):
-    if colors and rng.random() < 0.4:
-        first, second, percent = rng.randrange(index), rng.randrange(index), number(100)
-        share = min(max(F(percent) / 100, 0), 1)
-        text = f"mix(c{first}, c{second} {percent}%)"
-        color, clamps = mix(colors[first], colors[second], share), int(share != F(percent) / 100)
-    else:
+def random_swatch(colors):
+    """Returns a swatch's text, its color and its clamped values."""
+    if not colors or rng.random() < 0.6:
         text = random_literal()
-        color, clamps = read(text)
-    palette += f"c{index} = {text}\n"
+        return text, *read(text)
+    first, second, percent = rng.randrange(len(colors)), rng.randrange(len(colors)), f"{number(100)}%"
+    clamped = []
+    share = read_amount(percent, 100, clamped)
+    if rng.random() < 0.5:
+        return f"mix(c{first}, c{second} {percent})", mix(colors[first], colors[second], share), clamped
+    return f"mix(c{first} {percent}, c{second})", mix(colors[first], colors[second], 1 - share), clamped
+
+
+swatches, colors = [], []
+for index in range(10_000):
+    text, color, clamped = random_swatch(colors)
+    swatches.append((f"c{index}", text, color, clamped))
     colors.append(color)
-    clamped_lines += [index + 1] * clamps
+
+rng.shuffle(swatches)  # About half of the names are now used before they're defined.
+palette = "".join(f"{name} = {text}\n" for name, text, _, _ in swatches)
+named_colors = [(name, color) for name, _, color, _ in swatches]
+warnings = [
+    (f"line {line}", value) for line, swatch in enumerate(swatches, 1) for value in swatch[3]
+]
 
 names_by_color = {}
-for index, color in enumerate(colors):
-    names_by_color.setdefault(color, []).append(f"c{index}")
-expected_groups = [names for names in names_by_color.values() if len(names) > 1]
+for name, color in named_colors:
+    names_by_color.setdefault(color, []).append(name)
+groups = [(color, ", ".join(names)) for color, names in names_by_color.items() if len(names) > 1]
 
-for notation in ("hex", "rgb", "hsl"):
-    command = [os.environ["PROGRAM"], "--to", notation]
+# A number has no sign, and no zero that it can do without.
+NUMBER = r"(0|[1-9]\d*|([1-9]\d*)?\.\d*[1-9])"
+ALPHA = r"( / (0|\.\d{0,2}[1-9]))?"
+FORMS = {
+    "hex": r"#[0-9a-f]+",
+    "rgb": rf"rgb\({NUMBER} {NUMBER} {NUMBER}{ALPHA}\)",
+    "hsl": rf"hsl\({NUMBER} {NUMBER}% {NUMBER}%{ALPHA}\)",
+}
+
+
+def expect_rows(found, expected):
+    assert len(found) == len(expected) > 0, f"{len(found)} rows should be {len(expected)}"
+    for found_row, expected_row in zip(found, expected):
+        assert found_row == expected_row, f"{found_row} should be {expected_row}"
+
+
+def check(notation, options, background, background_clamps=()):
+    @cache
+    def read_back(text):
+        color, clamped = read(text)
+        assert re.fullmatch(FORMS[notation], text) and not clamped, text
+        return color
+
+    def rows(section, separator=r"  +"):
+        """Splits a section into cells, and replaces each written color with its channels."""
+        return [
+            tuple(read_back(cell) if re.match(r"#|rgb\(|hsl\(", cell) else cell for cell in cells)
+            for cells in (re.split(separator, line.strip()) for line in section.splitlines()[1:])
+        ]
+
+    command = [os.environ["PROGRAM"], "--to", notation, *options]
     run = subprocess.run(command, input=palette, capture_output=True, text=True, check=True)
-    _, groups, _, rewritten = (section.splitlines()[1:] for section in run.stdout.split("\n\n"))
+    described, grouped, blended, rewritten = run.stdout.split("\n\n")
 
-    assert [int(line) for line in re.findall(r"line (\d+): warning", run.stderr)] == clamped_lines
-    assert [row.split("  ")[-1].strip().split(", ") for row in groups] == expected_groups
-    assert len(rewritten) == len(colors)
-    for line, color in zip(rewritten, colors):
-        assert read(line.split(" = ")[1]) == (color, 0), f"{line} should be {color}"
+    warning = r"swatch: (.+): warning: \w+ (\S+) is outside .+"
+    expect_rows(
+        [re.fullmatch(warning, line).groups() for line in run.stderr.splitlines()],
+        warnings + [("--over", value) for value in background_clamps],
+    )
+    expect_rows(rows(described), [
+        (name, color, f"{shade(color)}, {transparency(color)}") for name, color in named_colors
+    ])
+    expect_rows(rows(grouped), groups)
+
+    title = re.match(r"Over (.+) \((.+)\)\n", blended)
+    assert (read_back(title[1]), title[2]) == (background, shade(background)), title[0]
+    expect_rows(rows(blended), [
+        (name, color, "->", over(color, background), shade(over(color, background)))
+        for name, color in named_colors if color[3] < 255
+    ])
+    expect_rows(rows(rewritten, " = "), named_colors)
+
+
+paper, paper_color = next(
+    (name, color) for name, color in named_colors if color[3] == 255 and len(set(color[:3])) == 3
+)
+check("hex", [], (255, 255, 255, 255))
+check("hex", ["--over", paper], paper_color)
+check("rgb", ["--over", "hsl(200 120% 30%)"], *read("hsl(200 120% 30%)"))
+check("hsl", ["--over", f"mix({paper} 25%, teal)"], mix((0, 128, 128, 255), paper_color, F(1, 4)))
