@@ -73,7 +73,8 @@ fn read_alpha_and_close(edit input: Scanner, edit clamps: List<Clamp>) -> u8 {
 // A hue is an angle, so it wraps around and is never clamped.
 fn read_hue(edit input: Scanner) -> Fraction {
   written = next_word(edit input)
-  degrees = number.parse(written.lower_ascii().trim_suffix("deg").trim_suffix("°"))
+  lower = written.lower_ascii()
+  degrees = number.parse(lower.strip_suffix("deg") else lower.trim_suffix("°"))
     else fail not_a_number(input, "hue", written)
   Fraction(degrees.floor_mod(full_turn), full_turn)
 }

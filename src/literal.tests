@@ -29,6 +29,7 @@ test outcome {
   "rgb(1 2)"                         => "expected a number for blue"
   "rgb(1 2 3%%)"                     => "expected a number for blue, but found \"3%%\""
   "hsl(30% 60% 50%)"                 => "expected a number for hue, but found \"30%\""
+  "hsl(30°deg 60% 50%)"              => "expected a number for hue, but found \"30°deg\""
   "rgb(1 2 3 4)"                     => "expected `)`"
   "rgb study"                        => "not a literal: rgb study"
 }
