@@ -31,6 +31,8 @@ test outcome {
   "mix(a 150%, b -50%)"           => "<a> + 0% <b>; share 150%; share -50%"
   "mix(a 100%, rgb(300 0 0))"     => "<a> + 0% #f00; red 300"
   "mix(a 40%, b 40%)"             => "the shares of a mix have to add up to 100%"
+  "mix(a 40%, b 59.999999%)"      => "the shares of a mix have to add up to 100%"
+  "mix(a 40%, b 60.000001%)"      => "the shares of a mix have to add up to 100%"
   "mix(a, b, 30%)"                => "a mix has two parts, as in mix(ochre, night 30%)"
   "mix(a)"                        => "expected `,`"
   "mix(a, b"                      => "expected `)`"

@@ -76,3 +76,21 @@ test "no hsl() for a color has fewer decimal places than its rewrite" (seed: u64
     expect decimal_places(convert(typed, :hsl)) <= decimal_places(typed)
   }
 }
+
+// Some of these are too rare for random colors to find. slow/every_color.stet shows that none of
+// them can do with fewer places.
+test "each way to spend decimal places is used where it's needed" {
+  shortest_form = each(
+    "hsl(135 17% 57%)",
+    "hsl(314 88% 26.7%)",
+    "hsl(266 26.5% 52%)",
+    "hsl(269.5 88% 51%)",
+    "hsl(354 87.4% 26.7%)",
+    "hsl(109.5 92% 68.6%)",
+    "hsl(273.4 85.5% 46%)",
+    "hsl(286 85% 59.47%)",
+    "hsl(263.5 92.5% 58.2%)",
+  )
+
+  expect convert(shortest_form, :hsl) == shortest_form
+}

@@ -20,6 +20,11 @@ test "a name can be used before or after its line, in any case" {
     == ["f0f", "f00", "00f", "00f", "f0f"]
 }
 
+test "accents count in a name, but their case and encoding don't" {
+  expect outcome("Écru = #123\necru = #456\nécru\ne\u{301}cru") == ["123", "456", "123", "123"]
+  expect outcome("écru = #123\nÉCRU = #456") == [`2: "ÉCRU" is already defined on line 1`]
+}
+
 test "a palette's own name hides CSS's" {
   expect outcome("white\nblack\nwhite = #ffe") == ["ffe", "000", "ffe"]
 }
