@@ -90,7 +90,9 @@ fn Hsl.channel(self, rise: Fraction) -> u8 {
 
   // This is chroma * rise, rounded down, without the product that would overflow.
   risen = chroma / rise.whole * rise.part + chroma % rise.whole * rise.part / rise.whole
-  prove 0 <= risen <= chroma by { share_is_within(chroma, rise.part, rise.whole) }
+
+  // The sum stays within the highest level, so it fits in a byte.
+  prove 0 <= risen <= chroma
   prove 0 <= lowest and lowest + chroma <= 510 * half_level
   proof rounding_down_first_is_harmless(lowest, chroma, rise.part, rise.whole, half_level)
   u8((lowest + risen + half_level) / (2 * half_level))

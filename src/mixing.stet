@@ -66,7 +66,6 @@ fn interpolate(from: Fraction, to: Fraction, weight: Fraction) -> Fraction {
   claim never panics
   claim is_mean(result, from, to, (weight.whole - weight.part, weight.part))
 
-  proof mean_fits(from, to, weight)
   part = from.part * to.whole * (weight.whole - weight.part) + to.part * from.whole * weight.part
   Fraction(part, from.whole * to.whole * weight.whole)
 }

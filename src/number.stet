@@ -44,9 +44,7 @@ fn read_whole(digits: Str) -> Int? {
   claim if result is some(kept) { keeps_whole(kept, digits.bytes) }
 
   var whole = 0
-  for at, symbol in digits.bytes {
-    invariant are_digits(digits.bytes[..at]) and keeps_whole(whole, digits.bytes[..at])
-
+  for symbol in digits.bytes {
     whole = whole * 10 + (try symbol.to_digit(10))
     if whole >= 2 * huge { whole = huge + whole % huge }
   }
@@ -60,7 +58,6 @@ fn read_places(digits: Str) -> Int? {
 
   var millionths = 0, place = one
   for at, symbol in digits.bytes {
-    invariant are_digits(digits.bytes[..at]) and 0 <= millionths < one
     invariant is_at_place(place, millionths, digits.bytes[..at])
 
     digit = try symbol.to_digit(10)

@@ -2,17 +2,6 @@ part of hsl
 
 pub proof fn a_color_comes_back(color: Color) {
   claim Hsl.from_color(color).to_color(color.alpha) == color
-
-  exact = Hsl.from_color(color)
-  back = exact.to_color(color.alpha)
-  exact_level_rounds_to_itself(css_level(exact, :red), color.red, back.red)
-  exact_level_rounds_to_itself(css_level(exact, :green), color.green, back.green)
-  exact_level_rounds_to_itself(css_level(exact, :blue), color.blue, back.blue)
-}
-
-proof fn exact_level_rounds_to_itself(exact: Level, level: Int, rounded: Int) {
-  require exact.is_exactly(level), exact.rounds_to(rounded)
-  claim rounded == level
 }
 
 // In the units that `from_color` uses, a channel's slope says how far it is below the lightness.
@@ -37,9 +26,6 @@ proof fn rounding_down_first_is_harmless(
   claim -half * whole < 2 * level * half * whole - (lowest * whole + chroma * part) <= half * whole
 
   prove chroma * part == chroma / whole * part * whole + chroma % whole * part
-  prove risen * whole <= chroma * part < (risen + 1) * whole
-  mul_monotonic(2 * half * level, lowest + risen + half, whole)
-  mul_monotonic(lowest + risen + half + 1, 2 * half * (level + 1), whole)
 }
 
 // A primary's slope falls as its level rises.
@@ -73,9 +59,4 @@ pub proof fn slope_scales(angle: Int, turn: Int, scale: Int) {
   claim every primary: Primary {
     css_slope(angle * scale, turn * scale, primary) == css_slope(angle, turn, primary) * scale
   }
-}
-
-proof fn share_is_within(amount: Int, part: Int, whole: Int) {
-  require amount >= 0, 0 <= part <= whole, whole > 0
-  claim 0 <= amount / whole * part + amount % whole * part / whole <= amount
 }

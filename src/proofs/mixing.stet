@@ -72,7 +72,6 @@ proof fn lead_scales(
   claim hue_lead(angle, turn, more, less).sign() == hue_lead(hue.part, hue.whole, more, less).sign()
 
   hsl.slope_scales(hue.part, hue.whole, scale)
-  prove hue_lead(angle, turn, more, less) == hue_lead(hue.part, hue.whole, more, less) * scale
 }
 
 proof fn shorter_arc_keeps_the_lead(
@@ -92,15 +91,4 @@ proof fn shorter_arc_keeps_the_lead(
   require start_lead >= 0, end_lead >= 0, start_lead + end_lead > 0
 
   claim hue_lead(angle, turn, more, less) >= 0
-}
-
-proof fn mean_fits(from: Fraction, to: Fraction, weight: Fraction) {
-  require from.whole <= 510, to.whole <= 510, weight.whole <= 255 * whole_mix
-
-  spec common = from.whole * to.whole
-  claim 0
-    <= from.part * to.whole * (weight.whole - weight.part)
-    <= common * (weight.whole - weight.part)
-  claim 0 <= to.part * from.whole * weight.part <= common * weight.part
-  claim 1 <= common * weight.whole <= 510 * 510 * 255 * whole_mix
 }

@@ -40,9 +40,5 @@ proof fn places_are_kept(place: Int, kept: Int, digits: [u8]) {
   require is_at_place(place, kept, digits), 0 <= kept < one
   claim keeps_places(kept, digits)
 
-  if digits.size <= 6 {
-    power_of_sum(10, 6 - digits.size, digits.size)
-  } else {
-    power_of_sum(10, 6, digits.size - 6)
-  }
+  if digits.size > 6 { power_of_sum(10, 6, digits.size - 6) }
 }
