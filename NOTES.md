@@ -5,6 +5,10 @@
   arithmetic, where half a level rounds up. Some shortest `hsl()` forms land exactly on a half, as
   the spec's `hsl(30 60% 50%)` does, and a program that uses floats may read those one level lower
   (3,370 of the 16.7 million colors, in the one reader tried). Avoiding that would cost a digit.
+- **Which digits of an `hsl()` count toward "shortest"?** Its decimal places. Among forms with the
+  fewest, it's the one nearest to the color's exact values, with a hue from 0 to 360. So `#020000` is
+  `hsl(0 100% .4%)`, though `99%` would read back too, and a hue is `359.8` and not `-.2`. Counting
+  every digit would save one or two there, but give numbers that describe the color less well.
 - **Are two fully transparent colors the same?** Only if all four channels agree, so `#f000` and
   `#00f0` aren't grouped. They mix differently, and a rewrite has to keep their channels.
 - **Which way do exactly opposite hues mix?** Neither way is shorter. The mix takes the one that

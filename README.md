@@ -74,21 +74,43 @@ several words, its case doesn't matter, and it can be used before the line that 
 Colors mix in HSL. To mix a mix, give it a name.
 
 ## What's proved and what's tested
-**Proved,** for calls that return:
-- The hex digits written for a color read back to its four channels, and no shorter ones do.
-- The number chosen for an alpha rounds back to it, and has one, two or no decimal places whenever
-  a number that short would do.
-- A mixed hue angle lies on the shorter arc, and divides it by the shares. Mixed with a gray, a
-  color keeps its hue. Converting to HSL, and rounding back to channels, are only tested.
-- Clamping records a warning exactly when it changes a value. Reading the number, and printing the
-  warning, are only tested.
-- A group of duplicates is all the swatches of one color and no others, and no duplicate is missed.
-- Each channel over a background is the nearest level to the exact blend.
+**Proved,** for calls that return, with where each proof stops:
+- **Writing.** The hex digits written for a color read back to its four channels, and no shorter
+  ones do. The number chosen for an alpha rounds back to it, and has one, two or no decimal places
+  whenever a number that short would do. Printing a number with no spare zero is only tested.
+- **HSL.** By CSS's formula, the hue, saturation and lightness worked out for a color give exactly
+  its channels. Going the other way, each channel is the nearest level to CSS's, and a half rounds up.
+- **Mixing.** A mix's hue lies on the shorter arc, and divides it by the shares. Mixed with a gray,
+  a color keeps its hue. Saturation, lightness and alpha are weighted means, and the mix's channels
+  are those values rounded once. Mixing never panics. The way between opposite hues is only tested.
+- **A mix adds no tint.** If one color has more red than green and the other has no less, the mix
+  has no less either. The same goes for any two channels, and for a gray mixed with a color in which
+  they're equal.
+- **Clamping.** A channel, percentage, alpha or share is recorded as clamped exactly when it's out of
+  range as written, however many digits it has. No color is printed until each recorded clamp, in the
+  palette or the background, has had a warning written to standard error. That each place in a color
+  is read with the right range, and the warning's words and line number, are only tested.
+- **Reading a palette.** It's refused exactly when a mistake is recorded. Otherwise each line with
+  more than a comment is one swatch, with the name on that line and the color that the line says,
+  given the other swatches. A name stands for the one swatch that has it, and for CSS's color only
+  if none does. The background is resolved in the same way. Finding the ends of lines, a line's
+  grammar, finding cycles, and that a good palette is accepted, are only tested.
+- **Rewriting.** A rewrite has each line that was read, in order, with that line's own color. That
+  the filter for control characters leaves names and comments alone is only tested.
+- **Duplicates.** A group is all the swatches of one color and no others, and no duplicate is missed.
+- **Backgrounds.** Each channel over a background is the nearest level to the exact blend.
 
 **Checked on every call:** each color that's written is parsed again, and the program stops before
-it prints the result unless that gives the same four channels with nothing clamped.
+it prints the result unless that gives the same four channels with nothing clamped. For `rgb()` and
+`hsl()`, it's this check that makes a rewrite faithful.
 
-**Only tested:** parsing, resolving names, the words, the layout, and that nothing panics.
-slow/every_color.stet checks that the `hsl()` of all 16.7 million opaque colors reads back, and that
-no other `hsl()` for one has fewer decimal places in total. test/reference.py compares 10,000 random
-colors and mixes, with their warnings and groups, against a separate model of CSS's formulas.
+**Only tested,** besides the above: that an `hsl()` has the fewest decimal places, that a huge hue
+keeps its angle, the words, what goes into each section of the report, and that nothing else panics.
+
+| Check | What it does |
+|-|-|
+| src/rewriting.tests | Rewrites drawn palettes, and ones with a stray character at each position. |
+| src/words.tests | Pins each edge between two words. |
+| test/reference.py | Compares the whole report on 10,000 random colors and mixes with test/model.py, in each notation and over four backgrounds. |
+| test/damaged.py | Damages good lines in every small way. A separate grammar says which have to be refused, and what color the rest have. |
+| slow/every_color.stet | Checks that the `hsl()` of all 16.7 million opaque colors reads back, and that no other has fewer decimal places in total. `stet test` doesn't run it. |
