@@ -58,3 +58,12 @@ test "only the swatches on a cycle are blamed for it" {
     "4: this swatch is defined in terms of itself",
   ]
 }
+
+test "two files from Windows can be joined, though each has a byte-order mark" {
+  expect outcome("\u{feff}trim = gold\r\n\u{feff}gold = #c83\r\n") == ["c83", "c83"]
+}
+
+test "a no-break space is a space in a name, and isn't a name by itself" {
+  expect outcome("night\u{a0}sky = #124\nnight sky") == ["124", "124"]
+  expect outcome("\u{a0}= #123\n\u{a0}") == ["1: expected a name", "2: expected a color"]
+}
