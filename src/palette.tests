@@ -1,3 +1,4 @@
+import unicode
 import ./hex
 
 // Returns the swatches' hex digits, followed by the remarks.
@@ -66,4 +67,34 @@ test "two files from Windows can be joined, though each has a byte-order mark" {
 test "a no-break space is a space in a name, and isn't a name by itself" {
   expect outcome("night\u{a0}sky = #124\nnight sky") == ["124", "124"]
   expect outcome("\u{a0}= #123\n\u{a0}") == ["1: expected a name", "2: expected a color"]
+}
+
+fn chars_where(is_wanted: fn(Char) -> Bool) -> List<Char> {
+  List.filled_by(0x110000, code => u32(code)).filter_map(code => Char.of(code)).filter(is_wanted)
+}
+
+// Returns none if the palette is refused.
+fn colors_in(text: Str) -> List<Color>? {
+  var remarks = List<Remark>()
+  Palette.parse(text, edit remarks)?.swatches.map(swatch => swatch.color)
+}
+
+// CSS has a tan too, so a name that's missed gives a wrong color and not an error.
+test "a character that can't be seen never changes a color" {
+  plain = "tan=#123\ntan"
+  for unseen in chars_where(symbol => unicode.is_default_ignorable(symbol)) {
+    for at in 0..=plain.size {
+      found = colors_in("{plain[..at]}{unseen}{plain[at..]}")
+      expect found is none or found == colors_in(plain)
+    }
+  }
+}
+
+test "names that differ only in their kind of space are the same name" {
+  for space in chars_where(symbol => symbol.is_space() and not symbol.is_unsafe_to_print()) {
+    for name in ["a{space}b", "a {space}b", "{space}a b {space}"] {
+      expect outcome("{name} = #123\na b") == ["123", "123"]
+      expect outcome("{name} = #123\na b = #456") == [`2: "a b" is already defined on line 1`]
+    }
+  }
 }
