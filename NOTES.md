@@ -32,6 +32,8 @@
 - Black and white are grays. A gray's saturation of 0 does count in a mix.
 - In a mix, opacity weighs saturation and lightness but not hue, as in CSS.
 - A name can't hold a control character or any of `# % = : , / ( )`, and can't be defined twice.
+- Invisible characters don't count in a name, and any run of spaces, of any kind, is one space.
+  A name needs more than those, so a line with only a no-break space is an error.
 - A palette's own name hides CSS's everywhere, so `red = red` is an error.
 - `rgb()` is written with whole levels, and alpha as a number, never as a percentage.
 - The words for a color come from its HSL and alpha, by the tables in src/words.stet. Only true

@@ -102,9 +102,17 @@ fn eat_name(edit input: Scanner) -> Name? {
     input = ahead
   }
 
-  if words.is_empty() { return none }
   text = words.join(" ")
-  Name { key: unicode.name_key(text), text }
+  key = key_of(text)
+  if key.is_empty() { return none }
+  Name { text, key }
+}
+
+// Pasted text brings characters that nobody can see. If they counted, a name could miss its own
+// swatch and get CSS's color.
+fn key_of(name: Str) -> Text {
+  visible = unicode.split_where(name, symbol => unicode.is_default_ignorable(symbol)).join("")
+  unicode.name_key(unicode.words(visible).join(" "))
 }
 
 fn is_name_char(symbol: Char) -> Bool {
