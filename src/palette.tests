@@ -98,3 +98,7 @@ test "names that differ only in their kind of space are the same name" {
     }
   }
 }
+
+test "a comment ends at a line separator" {
+  expect outcome("// walls\u{2028}tan = #123\ntan") == ["123", "123"]
+}
