@@ -28,10 +28,14 @@ table Comment | typed: Str              | kept: Str {
   escape      | "// \u{1b}[0m\u{202e}"  | "// \u{fffd}[0m\u{fffd}"
 }
 
-table Ending | typed: Str {
-  lf         | "\n"
-  cr_lf      | "\r\n"
-  cr         | "\r"
+table Ending          | typed: Str {
+  lf                  | "\n"
+  cr_lf               | "\r\n"
+  cr                  | "\r"
+  vertical_tab        | "\u{b}"
+  next_line           | "\u{85}"
+  line_separator      | "\u{2028}"
+  paragraph_separator | "\u{2029}"
 }
 
 type Content = blank | bare(Value) | named(Gap, has_colon: Bool, Gap, Value)
@@ -77,9 +81,9 @@ test "a rewrite keeps every line, name, space and comment" (
 
 test "any run of line endings keeps its count of lines" {
   var typed = ""
-  for _ in 0..5 { typed.add(each("", "\r", "\n", "// a")) }
+  for _ in 0..5 { typed.add(each("", "\r", "\n", "\u{2028}", "// a")) }
 
-  var expected = typed.replace("\r\n", "\n").replace("\r", "\n")
+  var expected = typed.replace("\r\n", "\n").replace("\r", "\n").replace("\u{2028}", "\n")
   if expected.ends_with("a") { expected.add("\n") }
   expect rewritten(typed) == expected
 }
