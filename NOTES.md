@@ -41,4 +41,4 @@
 - A background is blended in sRGB levels, as in a browser, and not in linear light.
 - A palette is UTF-8. A rewrite ends its lines with LF, drops a byte-order mark, writes a form
   feed as a space, and replaces other control characters and direction marks in comments, apart
-  from tabs. A line may end with LF, CR LF or CR.
+  from tabs. A line may end with LF, CR LF, CR, a vertical tab, U+0085, U+2028 or U+2029.

@@ -3,6 +3,7 @@ part proofs/palette
 
 import colors
 import graph { Graph }
+import unicode
 import ./clamping { Amount, Clamp }
 import ./color { Color }
 import ./expression { Expression, Name, Operand }
@@ -128,14 +129,20 @@ pub fn Palette.evaluate(self, text: Str, edit clamps: List<Clamp>) -> Color {
   }) else panic("every name was just found")
 }
 
-// A CR alone ends a line too, or a comment could swallow the swatches after it.
 fn split_lines(text: Str) -> List<Line> {
   pieces = text.trim_prefix("\u{feff}").lines()
-  var lines = pieces.flat_map(piece => piece.split('\r').map(line => Line.split(line)))
+  var lines = pieces.flat_map(piece => {
+    unicode.split_where(piece, is_other_line_end).map(line => Line.split(line))
+  })
 
-  // Like a last LF, a last CR doesn't start another line.
-  if text.ends_with("\r") { _ = lines.pop() }
+  // Like a last LF, any other last ending doesn't start another line.
+  if text.chars.last() is some(last) and is_other_line_end(last) { _ = lines.pop() }
   lines
+}
+
+// Editors break lines at these as well as at LF, so a comment mustn't swallow what follows one.
+fn is_other_line_end(symbol: Char) -> Bool {
+  symbol is '\r' | '\u{b}' | '\u{85}' | '\u{2028}' | '\u{2029}'
 }
 
 fn read_entry(line: Line, line_number: Int, edit remarks: List<Remark>) -> Entry {
