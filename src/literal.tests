@@ -45,3 +45,7 @@ test "rgb() agrees with the standard library's reader, and reports its clamps" {
   expect found == Color(expected.red(), 0, 0)
   expect clamps.size == if 0 <= quarters <= 1020 { 0 } else { 1 }
 }
+
+test "a decimal comma isn't taken for the start of an alpha" {
+  expect outcome("hsl(30 60% 50,5%)") == "write a decimal with a point, and put / before an alpha"
+}
