@@ -46,6 +46,31 @@ test "rgb() agrees with the standard library's reader, and reports its clamps" {
   expect clamps.size == if 0 <= quarters <= 1020 { 0 } else { 1 }
 }
 
+fn is_refused(text: Str) -> Bool {
+  var input = scan.new(text), clamps = List<Clamp>()
+  _ = eat(edit input, edit clamps) catch _ { return true }
+  false
+}
+
 test "a decimal comma isn't taken for the start of an alpha" {
   expect outcome("hsl(30 60% 50,5%)") == "write a decimal with a point, and put / before an alpha"
+}
+
+// Only rgb() with commas and no percentages is left out. There, rgb(1,5,2,3) is valid CSS.
+test "a color with a decimal comma in any of its numbers is refused" {
+  separator = each(" ", ", ", ",")
+  (function, units) = each(("rgb", ["", "", ""]), ("rgb", ["%", "%", "%"]), ("hsl", ["", "%", "%"]))
+  if separator != " " and not units.has("%") { return }
+
+  numbers = units.map(unit => "40{each("", ".5")}{unit}").join(separator)
+  before_alpha = if separator == " " { " / " } else { separator }
+  alpha = each("", "1", "0.5", "12.5%")
+  text = if alpha.is_empty() {
+    "{function}({numbers})"
+  } else {
+    "{function}({numbers}{before_alpha}{alpha})"
+  }
+
+  expect not is_refused(text)
+  expect is_refused(text.replace(".", ",")) == text.has('.')
 }

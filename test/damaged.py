@@ -13,8 +13,14 @@ NUMBER = r"[-+]?(?:[0-9]+\.?[0-9]*|\.[0-9]+)"
 AMOUNT = rf"{NUMBER}%?"
 NEXT = rf"(?:\s*,\s*|\s+){AMOUNT}"
 HEX = r"#(?:[0-9a-f]{3,4}|[0-9a-f]{6}|[0-9a-f]{8})"
-OPENING = rf"(?:rgba?\s*\(\s*{AMOUNT}|hsla?\s*\(\s*{NUMBER}(?:deg|°)?)"
-LITERAL = rf"{HEX}|{OPENING}{NEXT}{NEXT}(?:\s*[/,]\s*{AMOUNT})?\s*\)"
+RGB = r"rgba?\s*\(\s*"
+HSL = rf"hsla?\s*\(\s*{NUMBER}(?:deg|°)?"
+SLASH_FORM = rf"(?:{RGB}{AMOUNT}|{HSL}){NEXT}{NEXT}(?:\s*/\s*{AMOUNT})?"
+COMMA_FORM = "|".join(
+    rf"(?:{RGB}{amount}|{HSL})\s*,\s*{amount}\s*,\s*{amount}\s*,\s*{AMOUNT}"
+    for amount in (NUMBER, f"{NUMBER}%")
+)
+LITERAL = rf"{HEX}|(?:{SLASH_FORM}|{COMMA_FORM})\s*\)"
 WORD = r"[^\s\x1b#%=:,/()]+"
 NAME = rf"{WORD}(?:\s+{WORD})*"
 PART = rf"\s*({LITERAL}|{NAME})(?:(?:\s+|(?<=\)))({NUMBER}%))?\s*"
