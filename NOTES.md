@@ -28,7 +28,9 @@
 - Every swatch is rounded to eight bits before it's mixed or compared, and a half rounds up.
 - Numbers are kept to six decimal places, but all their digits decide whether they're in range.
   Exponents aren't read, and a hue's only unit is degrees (`30`, `30deg` or `30°`).
-- A mix's shares are clamped first, and then checked for adding up to 100%.
+- An alpha may follow a comma only where CSS allows it: with commas throughout, and no mix of
+  percentages and plain amounts before it. So a decimal comma, as in `hsl(30 60% 50,5%)`, is an error.
+ clamped first, and then checked for adding up to 100%.
 - Black and white are grays. A gray's saturation of 0 does count in a mix.
 - In a mix, opacity weighs saturation and lightness but not hue, as in CSS.
 - A name can't hold a control character or any of `# % = : , / ( )`, and can't be defined twice.

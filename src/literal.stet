@@ -42,24 +42,40 @@ pub fn eat(edit input: Scanner, edit clamps: List<Clamp>) -> Color? {
 }
 
 fn read_rgb(edit input: Scanner, edit clamps: List<Clamp>) -> Color {
+  allows_comma = allows_comma_before_alpha(input, first_amount: 0)
   red = read_amount(edit input, "red", :byte, edit clamps).to_byte()
   _ = input.eat_token(",")
   green = read_amount(edit input, "green", :byte, edit clamps).to_byte()
   _ = input.eat_token(",")
   blue = read_amount(edit input, "blue", :byte, edit clamps).to_byte()
-  Color { red, green, blue, alpha: read_alpha_and_close(edit input, edit clamps) }
+  Color { red, green, blue, alpha: read_alpha_and_close(edit input, allows_comma, edit clamps) }
 }
 
 fn read_hsl(edit input: Scanner, edit clamps: List<Clamp>) -> Color {
+  allows_comma = allows_comma_before_alpha(input, first_amount: 1)
   hue = read_hue(edit input)
   _ = input.eat_token(",")
   saturation = read_amount(edit input, "saturation", :percent, edit clamps)
   _ = input.eat_token(",")
   lightness = read_amount(edit input, "lightness", :percent, edit clamps)
-  Hsl { hue, saturation, lightness }.to_color(read_alpha_and_close(edit input, edit clamps))
+  alpha = read_alpha_and_close(edit input, allows_comma, edit clamps)
+  Hsl { hue, saturation, lightness }.to_color(alpha)
 }
 
-fn read_alpha_and_close(edit input: Scanner, edit clamps: List<Clamp>) -> u8 {
+// As in CSS, an alpha may follow a comma only if there's one between all four numbers, and the
+// amounts before it have the same unit. Otherwise the 5% of hsl(30 60% 50,5%) would pass for one.
+fn allows_comma_before_alpha(input: Scanner, first_amount: Int) -> Bool {
+  numbers = input.rest.cut(')').0.split(',')
+  are_percentages = numbers.map(written => written.trim().ends_with("%"))
+  are_percentages.size == 4
+    and are_percentages[first_amount..3].all(other => other == are_percentages[2])
+}
+
+fn read_alpha_and_close(edit input: Scanner, allows_comma: Bool, edit clamps: List<Clamp>) -> u8 {
+  if input.skip_to_token() == ',' and not allows_comma {
+    fail input.error("write a decimal with a point, and put / before an alpha")
+  }
+
   alpha = if input.eat_token("/") or input.eat_token(",") {
     read_amount(edit input, "alpha", :proportion, edit clamps).to_byte()
   } else {
