@@ -137,3 +137,10 @@ test "a reader that goes away ends the tool with 141" with scenarios {
     expect process.wait_for_exit(1m) == 141
   })
 }
+
+test "one very long name doesn't widen every row" with scenarios {
+  with_tool(() => {
+    printed = run_command("", input: "{"a".repeat(200)} = #123\nb = #fff").stdout
+    expect printed.contains("\n  b  #fff  white, opaque\n")
+  })
+}
