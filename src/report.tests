@@ -1,0 +1,18 @@
+import ./palette { Remark }
+
+test "a report grows no faster than its palette, whichever part of a line is long" {
+  filler = "0".repeat(5_000)
+  long_line = each(
+    "{filler} = #1238",
+    "a{filler.replace("0", " ")}= #1238",
+    "a = #1238 // {filler}",
+    "a = rgb(1 2 3 / .5{filler})",
+  )
+
+  text = long_line + "\n#1238".repeat(1_000)
+  var remarks = List<Remark>()
+  parsed = Palette.parse(text, edit remarks) else panic("this palette is valid")
+
+  // Each six-byte line is described, grouped, blended and rewritten, in under 240 bytes.
+  expect write(parsed, each(Notation.all), Color(0, 0, 0)).size < 40 * text.size
+}
