@@ -40,6 +40,7 @@
 - `rgb()` is written with whole levels, and alpha as a number, never as a percentage.
 - The words for a color come from its HSL and alpha, by the tables in src/words.stet. Only true
   grays are "gray", "black" or "white", and a color below 20% saturation is "grayish".
+- In the report, a name wider than 80 columns is printed whole, but other rows don't line up with it.
 - A background is blended in sRGB levels, as in a browser, and not in linear light.
 - A palette is UTF-8. A rewrite ends its lines with LF, drops a byte-order mark, writes a form
   feed as a space, and replaces other control characters and direction marks in comments, apart

@@ -17,11 +17,20 @@ pub fn write(palette: Palette, notation: Notation, background: Color) -> Text {
   ].join("\n")
 }
 
+// A name that's wider than a terminal sticks out of its column, or it would pad every other row.
+const max_aligned_width = 80
+
 fn section(title: Str, rows: [List<Text>]) -> Text {
   if rows.is_empty() { return "{title}\n  none\n" }
 
+  widths = rows.map(row => unicode.display_width(row[0]))
+  label_width = widths.filter(width => width <= max_aligned_width).max() else 0
+
   var text = "{title}\n"
-  for row in unicode.format_table(rows, []).lines() { text.add("  {row}\n") }
+  for at, rest in unicode.format_table(rows.map(row => copy row[1..]), []).lines() {
+    text.add("  {unicode.pad_end(rows[at][0], label_width)}  {rest}\n")
+  }
+
   text
 }
 
