@@ -94,3 +94,8 @@ test "each way to spend decimal places is used where it's needed" {
 
   expect convert(shortest_form, :hsl) == shortest_form
 }
+
+test "a rewrite doesn't add a digit before the point" {
+  typed = each("hsl(147 99.6% 53%)", "hsl(9 27% 18.2%)", "hsl(0 99% .4%)")
+  expect convert(typed, :hsl).size == typed.size
+}
