@@ -53,32 +53,33 @@ test "every gray and every alpha reads back" {
   expect parse(each(Notation.all).write(original)) == original
 }
 
-fn decimal_places(text: Str) -> Int {
-  var count = 0, is_after_point = false
-  for symbol in text.bytes {
-    if not symbol.is_digit() {
-      is_after_point = symbol == '.'
-    } else if is_after_point {
-      count += 1
-    }
+fn digit_count(text: Str) -> Int { text.bytes.count(symbol => symbol.is_digit()) }
+
+// Half of these are near 1, 10 or 100, where a number gains a digit.
+fn draw_number(edit rng: random.Rng, top: F64) -> Text {
+  value = if rng.below(2) == 0 {
+    top * rng.float()
+  } else {
+    F64(10.pow(rng.below(3))) - rng.float()
   }
 
-  count
+  text = value.to_fixed(rng.below(4))
+  if text.starts_with("0.") { text[1..] } else { text }
 }
 
-test "no hsl() for a color has fewer decimal places than its rewrite" (seed: u64) {
+test "no hsl() for a color has fewer digits than its rewrite" (seed: u64) {
   var rng = random.new(seed)
-  for _ in 0..50 {
-    hue = (360.0 * rng.float()).to_fixed(rng.below(3))
-    saturation = (100.0 * rng.float()).to_fixed(rng.below(3))
-    lightness = (100.0 * rng.float()).to_fixed(rng.below(3))
+  for _ in 0..400 {
+    hue = draw_number(edit rng, 360.0)
+    saturation = draw_number(edit rng, 100.0)
+    lightness = draw_number(edit rng, 100.0)
     typed = "hsl({hue} {saturation}% {lightness}%)"
-    expect decimal_places(convert(typed, :hsl)) <= decimal_places(typed)
+    expect digit_count(convert(typed, :hsl)) <= digit_count(typed)
   }
 }
 
 // Some of these are too rare for random colors to find. slow/every_color.stet shows that none of
-// them can do with fewer places.
+// them can do with fewer digits.
 test "each way to spend decimal places is used where it's needed" {
   shortest_form = each(
     "hsl(135 17% 57%)",
