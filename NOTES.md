@@ -5,10 +5,12 @@
   arithmetic, where half a level rounds up. Some shortest `hsl()` forms land exactly on a half, as
   the spec's `hsl(30 60% 50%)` does, and a program that uses floats may read those one level lower
   (3,370 of the 16.7 million colors, in the one reader tried). Avoiding that would cost a digit.
-- **Which digits of an `hsl()` count toward "shortest"?** Its decimal places. Among forms with the
-  fewest, it's the one nearest to the color's exact values, with a hue from 0 to 360. So `#020000` is
-  `hsl(0 100% .4%)`, though `99%` would read back too, and a hue is `359.8` and not `-.2`. Counting
-  every digit would save one or two there, but give numbers that describe the color less well.
+- **Should "shortest" win even where the numbers describe the color less well?** It does: an `hsl()`
+  has the fewest digits that read back. So ivory is `hsl(60 99% 97%)` though its saturation is 100%,
+  and at the extreme `#000100` is `hsl(99 9% .2%)`. Counting only decimal places would give the more
+  familiar numbers, and cost 0.6% of colors a digit or more.
+- **Should "shortest" change a number's form?** It doesn't. A hue is from 0 to 360, so it's `359.8`
+  and not `-.2`, and an alpha is `.004` and not `.4%`.
 - **Are two fully transparent colors the same?** Only if all four channels agree, so `#f000` and
   `#00f0` aren't grouped. They mix differently, and a rewrite has to keep their channels.
 - **Which way do exactly opposite hues mix?** Neither way is shorter. The mix takes the one that

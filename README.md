@@ -104,7 +104,7 @@ Colors mix in HSL. To mix a mix, give it a name.
 it prints the result unless that gives the same four channels with nothing clamped. For `rgb()` and
 `hsl()`, it's this check that makes a rewrite faithful.
 
-**Only tested,** besides the above: that an `hsl()` has the fewest decimal places, that a huge hue
+**Only tested,** besides the above: that an `hsl()` has the fewest digits, that a huge hue
 keeps its angle, the words, what goes into each section of the report, and that nothing else panics.
 
 | Check | What it does |
@@ -113,4 +113,4 @@ keeps its angle, the words, what goes into each section of the report, and that 
 | src/words.tests | Pins each edge between two words. |
 | test/reference.py | Compares the whole report on 10,000 random colors and mixes with test/model.py, in each notation and over four backgrounds. |
 | test/damaged.py | Damages good lines in every small way. A separate grammar says which have to be refused, and what color the rest have. |
-| slow/every_color.stet | Checks that the `hsl()` of all 16.7 million opaque colors reads back, and that no other has fewer decimal places in total. `stet test` doesn't run it. |
+| slow/every_color.stet | Checks that the `hsl()` of all 16.7 million opaque colors reads back, and that no other with up to three decimal places in all has fewer digits. It takes several minutes, and `stet test` doesn't run it. |

@@ -15,3 +15,7 @@ code=0
 { printf 'rgb(255.'; head -c 1000000 /dev/zero | tr '\0' 0; echo '1 0 0)'; } > long
 [ "$("$PROGRAM" long --palette-only 2> err)" = '#f00' ]
 grep -q 'clamped to 255$' err
+
+# This color is the slowest to write in hsl(), since so many hues and saturations are near it.
+yes '#fffffe' | head -n 2000 | timeout 60 "$PROGRAM" --to hsl --palette-only > out
+[ "$(grep -cxF 'hsl(60 9% 99.8%)' out)" = 2000 ]
