@@ -15,5 +15,10 @@ pub fn groups(swatches: [Swatch]) -> List<List<Swatch>> {
     }
   }
 
+  // No color is listed twice.
+  claim every at, group in result {
+    every earlier in result[..at] { earlier[0].color != group[0].color }
+  }
+
   swatches.group_by(swatch => swatch.color).values().filter(group => group.size > 1)
 }

@@ -112,6 +112,7 @@ pub fn Palette.evaluate(self, text: Str, edit clamps: List<Clamp>) -> Color {
 
   claim every Amount.within(_, _, recorded) returned _ { recorded.is_prefix_of(clamps) }
   claim if succeeds { @color_said_by(text) == result }
+  claim if fails { @color_said_by(text) is none }
 
   parsed = expression.parse(text, edit clamps) catch e { fail BadColor { message: e.message } }
   if unknown_names(parsed, @positions).first() is some(message) { fail BadColor { message } }
