@@ -1,10 +1,14 @@
 # Notes
 
 ## Open questions
+- **Is a mix's shorter way between the hues as typed, or as stored?** As stored, in eight bits, so
+  that duplicates always mix alike. That rounding can carry nearly opposite hues past 180°:
+  `mix(hsl(184 20% 50%), hsl(3 20% 50%))` is yellow-green, where the typed hues would give violet.
+  At 10% saturation and lightness, it happens to hues that were typed 168° apart.
 - **Does a rewrite have to read back in other programs too?** It reads back by CSS's rule, in exact
   arithmetic, where half a level rounds up. Some shortest `hsl()` forms land exactly on a half, as
   the spec's `hsl(30 60% 50%)` does, and a program that uses floats may read those one level lower
-  (3,370 of the 16.7 million colors, in the one reader tried). Avoiding that would cost a digit.
+  (4,351 of the 16.7 million colors, in Python's colorsys). Avoiding that would cost a digit.
 - **Should "shortest" win even where the numbers describe the color less well?** It does: an `hsl()`
   has the fewest digits that read back. So ivory is `hsl(60 99% 97%)` though its saturation is 100%,
   and at the extreme `#000100` is `hsl(99 9% .2%)`. Counting only decimal places would give the more
@@ -15,6 +19,9 @@
   `#00f0` aren't grouped. They mix differently, and a rewrite has to keep their channels.
 - **Which way do exactly opposite hues mix?** Neither way is shorter. The mix takes the one that
   doesn't cross 0°, whichever color is written first, so red and cyan give yellow-green.
+- **Should a number's seventh decimal place count?** Only toward whether it's in range. So a value
+  just short of half a level may round up: an alpha of `.0019607` is level 1, where exact arithmetic
+  gives 0. Counting every place would need numbers of unlimited size.
 - **Is a hue of 400° out of range?** No. It's the angle 40°, so it's neither clamped nor reported.
 
 ## Rules that must always hold
@@ -28,8 +35,7 @@
 
 ## Other rules
 - Every swatch is rounded to eight bits before it's mixed or compared, and a half rounds up.
-- Numbers are kept to six decimal places, but all their digits decide whether they're in range.
-  Exponents aren't read, and a hue's only unit is degrees (`30`, `30deg` or `30°`).
+- Exponents aren't read, and a hue's only unit is degrees (`30`, `30deg` or `30°`).
 - An alpha may follow a comma only where CSS allows it: with commas throughout, and no mix of
   percentages and plain amounts before it. So a decimal comma, as in `hsl(30 60% 50,5%)`, is an error.
  clamped first, and then checked for adding up to 100%.

@@ -57,7 +57,8 @@ the first run prints:
 
 Warnings and errors go to standard error. The exit code is 0 even if values were clamped, 1 for
 mistakes in the palette (nothing is rewritten), 2 for a wrong option or unreadable input, and 3 if
-output or a warning was lost. If a warning can't be written, nothing is printed after it.
+output or a warning was lost. If a warning can't be written, nothing is printed after it. If the
+output's reader goes away, as `head` does, the code is 141.
 
 ## Palettes
 A line is `name = color`, `name: color` or a color alone, and `//` starts a comment. A name may have
@@ -80,9 +81,11 @@ Colors mix in HSL. To mix a mix, give it a name.
   whenever a number that short would do. Printing a number with no spare zero is only tested.
 - **HSL.** By CSS's formula, the hue, saturation and lightness worked out for a color give exactly
   its channels. Going the other way, each channel is the nearest level to CSS's, and a half rounds up.
-- **Mixing.** A mix's hue lies on the shorter arc, and divides it by the shares. Mixed with a gray,
-  a color keeps its hue. Saturation, lightness and alpha are weighted means, and the mix's channels
-  are those values rounded once. Mixing never panics. The way between opposite hues is only tested.
+  That's for the numbers as they're kept, to six decimal places.
+- **Mixing.** A mix's hue lies on the shorter arc between the hues of its two eight-bit colors, and
+  divides it by the shares. Mixed with a gray, a color keeps its hue. Saturation, lightness and alpha
+  are weighted means, and the mix's channels are those values rounded once. Mixing never panics. The
+  way between opposite hues is only tested.
 - **A mix adds no tint.** If one color has more red than green and the other has no less, the mix
   has no less either. The same goes for any two channels, and for a gray mixed with a color in which
   they're equal.
@@ -93,11 +96,13 @@ Colors mix in HSL. To mix a mix, give it a name.
 - **Reading a palette.** It's refused exactly when a mistake is recorded. Otherwise each line with
   more than a comment is one swatch, with the name on that line and the color that the line says,
   given the other swatches. A name stands for the one swatch that has it, and for CSS's color only
-  if none does. The background is resolved in the same way. Finding the ends of lines, a line's
-  grammar, finding cycles, and that a good palette is accepted, are only tested.
+  if none does. The background is resolved in the same way, and that fails only if its text gives no
+  color. Finding the ends of lines, a line's grammar, which spellings are the same name, finding
+  cycles, and that a good palette is accepted, are only tested.
 - **Rewriting.** A rewrite has each line that was read, in order, with that line's own color. That
   the filter for control characters leaves names and comments alone is only tested.
-- **Duplicates.** A group is all the swatches of one color and no others, and no duplicate is missed.
+- **Duplicates.** A group is all the swatches of one color and no others. No duplicate is missed,
+  and no color has two groups.
 - **Backgrounds.** Each channel over a background is the nearest level to the exact blend.
 
 **Checked on every call:** each color that's written is parsed again, and the program stops before
