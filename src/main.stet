@@ -54,7 +54,11 @@ fn read_input(file: cli.FileOrDash?) -> Text {
 fn parse_palette(text: Str) -> Palette {
   var remarks = List<Remark>()
   parsed = Palette.parse(text, edit remarks)
-  for remark in remarks {
+  for at, remark in remarks {
+    invariant every earlier in remarks[..at] {
+      if earlier.finding is :clamped(clamp) { warn("line {earlier.line_number}", clamp) returned _ }
+    }
+
     match remark.finding {
       :clamped(clamp) => warn("line {remark.line_number}", clamp)
       :mistake(message) => complain("line {remark.line_number}: error: {message}")
