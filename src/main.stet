@@ -5,6 +5,7 @@ import system
 import unix { Stderr }
 import ./clamping { Clamp }
 import ./color { Color }
+import ./linking
 import ./notation { Notation }
 import ./palette { Palette, Remark }
 import ./report
@@ -15,6 +16,7 @@ data Options {
   file: cli.FileOrDash?,  // the palette, or else standard input
   to: Notation = :hex,    // the notation to write colors in
   over: Text = "#fff",    // the background: an opaque color, a name or a mix
+  link: Bool,             // keep names and mixes in the rewrite
   palette_only: Bool,     // print just the rewritten palette
 }
 
@@ -111,10 +113,16 @@ fn run(options: Options) {
   text = read_input(options.file)
   parsed = parse_palette(text)
   background = choose_background(parsed, options.over)
-  output = if options.palette_only {
-    rewriting.rewrite(parsed, options.to)
+  rewritten = if options.link {
+    linking.link(parsed, options.to)
   } else {
-    report.write(parsed, options.to, background)
+    rewriting.rewrite(parsed, options.to)
+  }
+
+  output = if options.palette_only {
+    rewritten
+  } else {
+    report.write(parsed, options.to, background, rewritten)
   }
 
   io.with_stdout(print => print(output)) catch e {

@@ -144,3 +144,44 @@ test "one very long name doesn't widen every row" with scenarios {
     expect printed.contains("\n  b  #fff  white, opaque\n")
   })
 }
+
+test "a linked palette keeps its names and mixes" with scenarios {
+  input = """
+    Night  Sky = #112244
+    a = MIX( NIGHT SKY 75.0% ,White )
+    b = mix(night sky 50%, #124 50%)
+    c = mix(hsl(0 100% 50% / 50%) 99.5%, a)
+    d = mix(a 66.666667%, b)
+    e = mix(a, b 120%)  // too much
+    f: GOLD
+    """
+
+  expected = """
+    Night  Sky = rgb(17 34 68)
+    a = mix(Night Sky, white 25%)
+    b = mix(Night Sky, rgb(17 34 68))
+    c = mix(rgb(255 0 0 / .5), a .5%)
+    d = mix(a, b 33.333333%)
+    e = mix(a, b 100%)  // too much
+    f: gold
+
+    """
+
+  with_tool(() => {
+    expect run_command("--to rgb --link --palette-only", input: input) == CommandResult {
+      stdout: expected,
+      stderr: "swatch: line 6: warning: share 120% is outside 0 to 100%, clamped to 100%\n",
+    }
+  })
+}
+
+test "linking changes only the rewritten palette" with scenarios {
+  with_tool(() => {
+    report = run_command("canyon").stdout.trim_suffix(run_command("canyon --palette-only").stdout)
+    linked = run_command("canyon --link --palette-only").stdout
+    expect run_command("canyon --link") == CommandResult { stdout: report + linked }
+
+    wrong = "a = rgb(300 0 0)\nb = c"
+    expect run_command("--link", input: wrong) == run_command("", input: wrong)
+  })
+}

@@ -17,8 +17,11 @@ pub fn Swatch.label(self) -> Text { @name else "(line {@line_number})" }
 pub type Palette {
   pub readonly lines: List<Line>,
   pub readonly swatches: List<Swatch>,
-  positions: Map<Text, Int>,  // This finds a swatch by its name's key.
+  pub readonly expressions: List<Expression>,  // This has what each swatch is set to.
+  positions: Map<Text, Int>,                   // This finds a swatch by its name's key.
 }
+  claim @expressions.size == @swatches.size
+
   // No two swatches share a line.
   claim every at, swatch in @swatches {
     1 <= swatch.line_number <= @lines.size
@@ -51,6 +54,12 @@ pub fn Palette.parse(text: Str, edit remarks: List<Remark>) -> Palette? {
   claim if result is some(parsed) {
     every at, swatch in parsed.swatches {
       parsed.has_as_written(at, parsed.lines[swatch.line_number - 1])
+    }
+  }
+
+  claim if result is some(parsed) {
+    every at, swatch in parsed.swatches {
+      expression_in(parsed.lines[swatch.line_number - 1].value) == parsed.expressions[at]
     }
   }
 
@@ -101,9 +110,12 @@ pub fn Palette.parse(text: Str, edit remarks: List<Remark>) -> Palette? {
     color: resolved[at] else panic("only a mistake leaves a swatch unresolved"),
   })
 
+  expressions =
+    entries.map(entry => entry.expression else panic("only a mistake has no expression"))
+
   prove resolved == swatches.map(swatch => some(swatch.color))
   prove finds_every_name(positions, entries, lines)
-  Palette { lines, swatches, positions }
+  Palette { lines, swatches, expressions, positions }
 }
 
 // Works out a color that's given outside the palette, and may use its names.
@@ -128,6 +140,11 @@ pub fn Palette.evaluate(self, text: Str, edit clamps: List<Clamp>) -> Color {
   parsed.evaluate(name => {
     if @positions.get(name.key) is some(at) { @swatches[at].color } else { css_color(name) }
   }) else panic("every name was just found")
+}
+
+// Spells a name as its swatch does. One of CSS's is in lower case.
+pub fn Palette.spelling(self, name: Name) -> Text {
+  if @positions.get(name.key) is some(at) { @swatches[at].label() } else { name.key }
 }
 
 fn split_lines(text: Str) -> List<Line> {

@@ -4,16 +4,15 @@ import ./color { Color }
 import ./duplicates
 import ./notation { Notation }
 import ./palette { Palette }
-import ./rewriting
 import ./words
 
-pub fn write(palette: Palette, notation: Notation, background: Color) -> Text {
+pub fn write(palette: Palette, notation: Notation, background: Color, rewritten: Str) -> Text {
   over_title = "Over {notation.write(background)} ({words.shade(background)})"
   [
     section("Colors", color_rows(palette, notation)),
     section("Duplicates", duplicate_rows(palette, notation)),
     section(over_title, translucent_rows(palette, notation, background)),
-    "Palette in {notation.name}\n{rewriting.rewrite(palette, notation)}",
+    "Palette in {notation.name}\n{rewritten}",
   ].join("\n")
 }
 

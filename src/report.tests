@@ -1,4 +1,5 @@
 import ./palette { Remark }
+import ./rewriting
 
 test "a report grows no faster than its palette, whichever part of a line is long" {
   filler = "0".repeat(5_000)
@@ -14,5 +15,7 @@ test "a report grows no faster than its palette, whichever part of a line is lon
   parsed = Palette.parse(text, edit remarks) else panic("this palette is valid")
 
   // Each six-byte line is described, grouped, blended and rewritten, in under 240 bytes.
-  expect write(parsed, each(Notation.all), Color(0, 0, 0)).size < 40 * text.size
+  notation = each(Notation.all)
+  rewritten = rewriting.rewrite(parsed, notation)
+  expect write(parsed, notation, Color(0, 0, 0), rewritten).size < 40 * text.size
 }

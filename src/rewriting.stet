@@ -4,35 +4,49 @@ import ./line { Line }
 import ./notation { Notation }
 import ./palette { Palette }
 
-// Names, spacing, comments and blank lines stay as they were.
 pub fn rewrite(palette: Palette, notation: Notation) -> Text {
-  spec colors = written_colors(palette, notation)
+  spec colors = by_line(palette, written_colors(palette, notation))
   claim result.bytes == range_list(0, palette.lines.size)
     .flat_map(at => rewrite_line(palette.lines[at], colors[at]).bytes)
 
-  values = written_colors(palette, notation)
+  with_values(palette, written_colors(palette, notation))
+}
+
+fn written_colors(palette: Palette, notation: Notation) -> List<Text> {
+  claim result.size == palette.swatches.size
+  claim every at, swatch in palette.swatches { result[at] == notation.write(swatch.color) }
+
+  palette.swatches.map(swatch => notation.write(swatch.color))
+}
+
+// Sets each swatch to its text in `values`. Names, spacing, comments and blank lines stay as they
+// were.
+pub fn with_values(palette: Palette, values: [Text]) -> Text {
+  require values.size == palette.swatches.size
+
+  spec placed = by_line(palette, values)
+  claim result.bytes == range_list(0, palette.lines.size)
+    .flat_map(at => rewrite_line(palette.lines[at], placed[at]).bytes)
+
+  line_values = by_line(palette, values)
   var text = ""
-  for index, line in palette.lines { text.add(rewrite_line(line, values[index])) }
+  for index, line in palette.lines { text.add(rewrite_line(line, line_values[index])) }
   text
 }
 
-// Returns the text of each line's color, which is empty if it has none.
-fn written_colors(palette: Palette, notation: Notation) -> List<Text> {
-  claim result.size == palette.lines.size
-  claim every swatch in palette.swatches {
-    result[swatch.line_number - 1] == notation.write(swatch.color)
-  }
+// Returns each line's value, which is empty if it has no swatch.
+fn by_line(palette: Palette, values: [Text]) -> List<Text> {
+  require values.size == palette.swatches.size
 
+  claim result.size == palette.lines.size
+  claim every at, swatch in palette.swatches { result[swatch.line_number - 1] == values[at] }
   claim every at, value in result {
     value.is_empty() or any swatch in palette.swatches { swatch.line_number == at + 1 }
   }
 
-  var values: List<Text> = List.filled(palette.lines.size, "")
-  for swatch in palette.swatches {
-    values[swatch.line_number - 1] = notation.write(swatch.color)
-  }
-
-  values
+  var placed: List<Text> = List.filled(palette.lines.size, "")
+  for at, swatch in palette.swatches { placed[swatch.line_number - 1] = values[at] }
+  placed
 }
 
 fn rewrite_line(line: Line, value: Str) -> Text {
