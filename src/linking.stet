@@ -1,4 +1,5 @@
 // Rewrites a palette so that changing one swatch still changes those that are made from it.
+import ./color { Color }
 import ./expression { Expression, Operand }
 import ./mixing { whole_mix }
 import ./notation { Notation }
@@ -9,12 +10,62 @@ import ./rewriting
 pub fn link(palette: Palette, notation: Notation) -> Text {
   claim reads_back(result, palette)
 
-  values = palette.expressions.map(set_to => write_expression(set_to, palette, notation))
-  text = rewriting.with_values(palette, values)
+  text = rewriting.with_values(palette, linked_values(palette, notation))
 
   // People replace their palettes with this text, so stopping is better than changing a swatch.
   if not reads_back(text, palette) { panic("a linked palette doesn't read back") }
   text
+}
+
+// Returns the text that each swatch is set to.
+fn linked_values(palette: Palette, notation: Notation) -> List<Text> {
+  claim result.size == palette.swatches.size
+
+  // A copy of a literal is set to its keeper's name, and any other line says what it did before.
+  claim every at, set_to in palette.expressions {
+    if set_to is :single(:color(color)) {
+      every keeper in 0..result.size {
+        if keeper != at and is_keeper(palette, keeper, color) {
+          result[at] == palette.swatches[keeper].name
+        }
+      }
+    }
+  }
+
+  claim every at, set_to in palette.expressions {
+    result[at] == write_expression(set_to, palette, notation)
+      or (set_to is :single(:color(color))
+        and any keeper in 0..result.size { keeper != at and is_keeper(palette, keeper, color) })
+  }
+
+  keepers = find_keepers(palette)
+  List.filled_by(palette.swatches.size, at => {
+    set_to = palette.expressions[at]
+    if set_to is :single(:color(color)) and keepers.get(color) is some(keeper) and keeper != at {
+      palette.swatches[keeper].label()
+    } else {
+      write_expression(set_to, palette, notation)
+    }
+  })
+}
+
+// Finds the first swatch that has a name and is set to a literal, for each color that has one.
+fn find_keepers(palette: Palette) -> Map<Color, Int> {
+  claim every color, at in result { is_keeper(palette, at, color) }
+  claim every at, set_to in palette.expressions {
+    if set_to is :single(:color(color)) and is_named_literal(palette, at, color) {
+      result.has(color)
+    }
+  }
+
+  var keepers = Map<Color, Int>()
+  for at, swatch in palette.swatches {
+    if swatch.name is not none and palette.expressions[at] is :single(:color(color)) {
+      if not keepers.has(color) { keepers[color] = at }
+    }
+  }
+
+  keepers
 }
 
 fn write_expression(set_to: Expression, palette: Palette, notation: Notation) -> Text {
@@ -39,4 +90,15 @@ fn reads_back(text: Str, palette: Palette) -> Bool {
   var remarks = List<Remark>()
   found = Palette.parse(text, edit remarks)
   remarks.is_empty() and found?.swatches == palette.swatches
+}
+
+spec fn is_keeper(palette: Palette, at: Int, color: Color) -> Bool {
+  is_named_literal(palette, at, color)
+    and every earlier in 0..at { not is_named_literal(palette, earlier, color) }
+}
+
+spec fn is_named_literal(palette: Palette, at: Int, color: Color) -> Bool {
+  0 <= at < palette.swatches.size
+    and palette.swatches[at].name is not none
+    and palette.expressions[at] == :single(:color(color))
 }

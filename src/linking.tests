@@ -32,3 +32,28 @@ test "the check refuses a changed color or name, a lost swatch, a clamp and a mi
     before,
   )
 }
+
+test "a copy is set to the keeper's name as the report spells it" {
+  expect linked("#124\nNight  Sky = #112244\nink = #124f")
+    == "Night Sky\nNight  Sky = #124\nink = Night Sky\n"
+}
+
+// All three forms are the same color.
+test "only the first named literal is a keeper, and only literals are pointed at it" {
+  forms = ["#f00", "red", "mix(#f00, #f00)"]
+  lines = List.filled_by(4, _ => (each(false, true), forms[each(0..3)]))
+  keeper = lines.find_where(((is_named, value)) => is_named and value == "#f00")
+
+  var typed = "", expected = ""
+  for at, (is_named, value) in lines {
+    lead = if is_named { "n{at} = " } else { "" }
+    typed.add("{lead}{value}\n")
+    if value == "#f00" and keeper is some(other) and other != at {
+      expected.add("{lead}n{other}\n")
+    } else {
+      expected.add("{lead}{value}\n")
+    }
+  }
+
+  expect linked(typed) == expected
+}

@@ -16,7 +16,7 @@ data Options {
   file: cli.FileOrDash?,  // the palette, or else standard input
   to: Notation = :hex,    // the notation to write colors in
   over: Text = "#fff",    // the background: an opaque color, a name or a mix
-  link: Bool,             // keep names and mixes in the rewrite
+  link: Bool,             // keep names and mixes in the rewrite, and set copies to one name
   palette_only: Bool,     // print just the rewritten palette
 }
 

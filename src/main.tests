@@ -185,3 +185,38 @@ test "linking changes only the rewritten palette" with scenarios {
     expect run_command("--link", input: wrong) == run_command("", input: wrong)
   })
 }
+
+test "linking sets each copy of a literal to the first one that has a name" with scenarios {
+  input = """
+    wall = ochre
+    #cc8833 // from the sketch
+
+    ochre = rgb(204 136 51)
+    sand:#c83f
+    glaze = #cc8833fe
+    gray = mix(black, white)
+    stone = #808080
+    slate = rgb(50% 50% 50%)
+    #112244
+    rgb(17 34 68)
+    """
+
+  expected = """
+    wall = ochre
+    ochre // from the sketch
+
+    ochre = #c83
+    sand:ochre
+    glaze = #cc8833fe
+    gray = mix(black, white)
+    stone = #808080
+    slate = stone
+    #124
+    #124
+
+    """
+
+  with_tool(() => {
+    expect run_command("--link --palette-only", input: input) == CommandResult { stdout: expected }
+  })
+}
