@@ -61,6 +61,8 @@ None.
 - Of the lines that are set to literals with the same four channels, the first with a name is the
   keeper, and all the others are set to its name. If none has a name, all stay literal. A line
   that's set to a name or a mix is never a keeper, and is never pointed at one.
+- A name may begin with a byte-order mark, as when two files are joined. If a linked palette would
+  start with that mark, and losing it would change a swatch's name or the indent, a space goes first.
 
 ### The report
 - Two colors are the same only if all four channels agree, even if both are fully transparent. So

@@ -1,16 +1,17 @@
 // Rewrites a palette so that changing one swatch still changes those that are made from it.
 import ./color { Color }
 import ./expression { Expression, Operand }
+import ./line { Line }
 import ./mixing { whole_mix }
 import ./notation { Notation }
 import ./number
-import ./palette { Palette, Remark }
+import ./palette { Palette, Remark, split_lines }
 import ./rewriting
 
 pub fn link(palette: Palette, notation: Notation) -> Text {
   claim reads_back(result, palette)
 
-  text = rewriting.with_values(palette, linked_values(palette, notation))
+  text = protect_start(rewriting.with_values(palette, linked_values(palette, notation)))
 
   // People replace their palettes with this text, so stopping is better than changing a swatch.
   if not reads_back(text, palette) { panic("a linked palette doesn't read back") }
@@ -83,6 +84,14 @@ fn write_operand(operand: Operand, palette: Palette, notation: Notation) -> Text
     :color(color) => notation.write(color)
     :name(name) => palette.spelling(name)
   }
+}
+
+// A name may begin with a byte-order mark, which a reader drops from the start of a file. If that
+// would change the first line's name or indent, a space in front keeps the mark.
+fn protect_start(take text: Text) -> Text {
+  first_line = text.cut('\n').0
+  as_read = split_lines(first_line).first() else return text
+  if as_read.lead == Line.split(first_line).lead { text } else { " {text}" }
 }
 
 // Whether the text has the same swatches as the palette, with no mistake and nothing clamped.

@@ -57,3 +57,80 @@ test "only the first named literal is a keeper, and only literals are pointed at
 
   expect linked(typed) == expected
 }
+
+// A palette that's refused has nothing to link.
+fn expect_linking_is_safe(text: Str, notation: Notation = :hex) {
+  var remarks = List<Remark>()
+  before = Palette.parse(text, edit remarks) else return
+  once = link(before, notation)
+
+  remarks.clear()
+  expect Palette.parse(once, edit remarks)?.swatches == before.swatches and remarks.is_empty()
+  expect linked(once, notation) == once
+  expect once.chars.all(symbol => symbol is '\t' | '\n' or not symbol.is_unsafe_to_print())
+}
+
+// There are few of these, so that drawn lines often have the same color.
+table Part | typed: Str {
+  ochre    | "#CC8833"
+  sand     | "hsl(33.3 60% 50%)"
+  clamped  | "rgb(300 0 0 / 20%)"
+  clear    | "#0000"
+  css      | "Transparent"
+  swatch   | "BASE  coat"
+}
+
+type Value = single(Part) | mix(Part, Part, millionths: u32, seventh_place: Bool)
+
+fn Value.typed(self) -> Text {
+  match self {
+    :single(part) => part.typed
+    :mix(first, second, millionths, seventh_place) => {
+      places = "{(millionths % 1_000_000).zero_pad(6)}{if seventh_place { "5" } else { "" }}"
+      "mix({first.typed} {millionths / 1_000_000 % 110}.{places}%, {second.typed})"
+    }
+  }
+}
+
+test "a linked palette reads back, and linking it again changes nothing" (
+  lines: List<(Bool, Value)>,
+  notation: Notation,
+) {
+  var text = ""
+  for at, (is_named, value) in lines {
+    text.add(if is_named { "Line {at} = {value.typed()}\n" } else { "{value.typed()}\n" })
+  }
+
+  text.add("Base coat = #c83")
+  _ = parsed(text)
+  expect_linking_is_safe(text, notation)
+}
+
+fn expect_safe_with_stray(stray: Str) {
+  for sample in ["#123\n a b = #123 // c\nd: mix(a b 5%, red)", "a = #123\n#123"] {
+    for at in 0..=sample.size {
+      expect_linking_is_safe("{sample[..at]}{stray}{sample[at..]}")
+    }
+  }
+}
+
+test "linking is safe with any ASCII character or an odd space anywhere" {
+  codes = List.filled_by(128, code => Char(u8(code)))
+  for stray in codes + "\u{85}\u{a0}\u{200b}\u{2028}\u{202e}\u{3000}".char_list() {
+    expect_safe_with_stray("{stray}")
+  }
+}
+
+test "linking is safe with any stray character" (stray: Char) { expect_safe_with_stray("{stray}") }
+
+test "linking is safe with byte-order marks anywhere" {
+  expect_safe_with_stray("\u{feff}".repeat(each(1..=5)))
+}
+
+test "a space protects a name's byte-order mark, only where losing it would change the palette" {
+  mark = "\u{feff}"
+  expect linked("#123\n{mark} a = #123") == " {mark} a\n{mark} a = #123\n"
+  expect linked("{mark.repeat(3)}a = #123") == " {mark}a = #123\n"
+  expect linked("#123\n{mark}a = #123") == "{mark}a\n{mark}a = #123\n"
+  expect linked("{mark}a = #123") == "a = #123\n"
+}

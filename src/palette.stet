@@ -147,7 +147,7 @@ pub fn Palette.spelling(self, name: Name) -> Text {
   if @positions.get(name.key) is some(at) { @swatches[at].label() } else { name.key }
 }
 
-fn split_lines(text: Str) -> List<Line> {
+pub fn split_lines(text: Str) -> List<Line> {
   pieces = text.trim_prefix("\u{feff}").lines()
   var lines = pieces.flat_map(piece => {
     unicode.split_where(piece, is_other_line_end).map(line => Line.split(line))
