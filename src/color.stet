@@ -13,6 +13,16 @@ pub fn Color.is_opaque(self) -> Bool { @alpha == opaque }
 // Black and white count as grays.
 pub fn Color.is_gray(self) -> Bool { @red == @green and @green == @blue }
 
+// The largest difference in any of the four channels.
+pub fn Color.distance(self, other: Color) -> Int {
+  max(
+    max(difference(@red, other.red), difference(@green, other.green)),
+    max(difference(@blue, other.blue), difference(@alpha, other.alpha)),
+  )
+}
+
+fn difference(a: u8, b: u8) -> Int { (Int(a) - b).abs() }
+
 // Returns what this color looks like on a background. Like a browser, it blends the sRGB levels
 // and not the light that they stand for.
 pub fn Color.over(self, background: Color) -> Color {
