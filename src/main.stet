@@ -6,6 +6,7 @@ import unix { Stderr }
 import ./clamping { Clamp }
 import ./color { Color }
 import ./linking
+import ./near { Reach }
 import ./notation { Notation }
 import ./palette { Palette, Remark }
 import ./report
@@ -16,11 +17,14 @@ data Options {
   file: cli.FileOrDash?,  // the palette, or else standard input
   to: Notation = :hex,    // the notation to write colors in
   over: Text = "#fff",    // the background: an opaque color, a name or a mix
+  near: Reach?,           // list the colors that are within N levels of an earlier one
   link: Bool,             // keep names and mixes in the rewrite, and set copies to one name
   palette_only: Bool,     // print just the rewritten palette
 }
 
-Options is cli.Cli { file as "FILE", to as "--to", over as "--over COLOR" }
+Options is cli.Cli {
+  file as "FILE", to as "--to", over as "--over COLOR", near as "--near N"
+}
 
 table Failure      | exit_code: u8 {
   bad_palette      | 1
@@ -122,7 +126,7 @@ fn run(options: Options) {
   output = if options.palette_only {
     rewritten
   } else {
-    report.write(parsed, options.to, background, rewritten)
+    report.write(parsed, options.to, background, options.near, rewritten)
   }
 
   io.with_stdout(print => print(output)) catch e {

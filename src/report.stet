@@ -2,18 +2,31 @@
 import unicode
 import ./color { Color }
 import ./duplicates
+import ./near { Pair, Reach }
 import ./notation { Notation }
 import ./palette { Palette }
 import ./words
 
-pub fn write(palette: Palette, notation: Notation, background: Color, rewritten: Str) -> Text {
-  over_title = "Over {notation.write(background)} ({words.shade(background)})"
-  [
+pub fn write(
+  palette: Palette,
+  notation: Notation,
+  background: Color,
+  near_limit: Reach?,
+  rewritten: Str,
+) -> Text {
+  var sections: List<Text> = [
     section("Colors", color_rows(palette, notation)),
     section("Duplicates", duplicate_rows(palette, notation)),
-    section(over_title, translucent_rows(palette, notation, background)),
-    "Palette in {notation.name}\n{rewritten}",
-  ].join("\n")
+  ]
+
+  if near_limit is some(limit) {
+    sections.push(section("Near duplicates (within {limit})", near_rows(palette, notation, limit)))
+  }
+
+  over_title = "Over {notation.write(background)} ({words.shade(background)})"
+  sections.push(section(over_title, translucent_rows(palette, notation, background)))
+  sections.push("Palette in {notation.name}\n{rewritten}")
+  sections.join("\n")
 }
 
 // A name that's wider than a terminal sticks out of its column, or it would pad every other row.
@@ -42,6 +55,17 @@ fn color_rows(palette: Palette, notation: Notation) -> List<List<Text>> {
 fn duplicate_rows(palette: Palette, notation: Notation) -> List<List<Text>> {
   duplicates.groups(palette.swatches).map(group => {
     [notation.write(group[0].color), group.map(swatch => swatch.label()).join(", ")]
+  })
+}
+
+fn near_rows(palette: Palette, notation: Notation, limit: Reach) -> List<List<Text>> {
+  near.pairs(palette.swatches, limit).map((Pair { swatch, earlier }) => {
+    distance = swatch.color.distance(earlier.color)
+    [
+      swatch.label(),
+      notation.write(swatch.color),
+      "{distance} from {earlier.label()}, {notation.write(earlier.color)}",
+    ]
   })
 }
 

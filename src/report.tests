@@ -17,5 +17,5 @@ test "a report grows no faster than its palette, whichever part of a line is lon
   // Each six-byte line is described, grouped, blended and rewritten, in under 240 bytes.
   notation = each(Notation.all)
   rewritten = rewriting.rewrite(parsed, notation)
-  expect write(parsed, notation, Color(0, 0, 0), rewritten).size < 40 * text.size
+  expect write(parsed, notation, Color(0, 0, 0), none, rewritten).size < 40 * text.size
 }
