@@ -19,3 +19,21 @@ grep -q 'clamped to 255$' err
 # This color is the slowest to write in hsl(), since so many hues and saturations are near it.
 yes '#fffffe' | head -n 2000 | timeout 60 "$PROGRAM" --to hsl --palette-only > out
 [ "$(grep -cxF 'hsl(60 9% 99.8%)' out)" = 2000 ]
+
+# The chain is already linked, and has no spare digits.
+{ cat chain; echo 'c200000 = #c838'; } > linked
+"$PROGRAM" linked --link --palette-only | cmp - linked
+
+# With both options: 100,000 random swatches, and then 18^4 different colors packed side by side.
+awk 'BEGIN {
+  srand(1)
+  for (i = 0; i < 100000; i++) printf "c%d = #%04x%04x\n", i, rand() * 65535, rand() * 65535
+}' > random
+timeout 30 "$PROGRAM" random --link --near 32 > out
+[ "$(grep -c ' from ' out)" -gt 99000 ]
+
+awk 'BEGIN {
+  for (i = 0; i < 104976; i++) printf "#%02x%02x%02x%02x\n", i % 18, i / 18 % 18, i / 324 % 18, i / 5832
+}' > packed
+timeout 30 "$PROGRAM" packed --link --near 32 > out
+[ "$(grep -c '  1 from ' out)" = 104975 ]
