@@ -15,6 +15,15 @@ pub fn Color.is_gray(self) -> Bool { @red == @green and @green == @blue }
 
 // The largest difference in any of the four channels.
 pub fn Color.distance(self, other: Color) -> Int {
+  spec channels = [
+    (@red, other.red),
+    (@green, other.green),
+    (@blue, other.blue),
+    (@alpha, other.alpha),
+  ]
+  claim every (a, b) in channels { -result <= a - b <= result }
+  claim any (a, b) in channels { a - b == result or b - a == result }
+
   max(
     max(difference(@red, other.red), difference(@green, other.green)),
     max(difference(@blue, other.blue), difference(@alpha, other.alpha)),
