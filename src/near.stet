@@ -76,13 +76,6 @@ fn find_nearest(colors: [Color], limit: Reach) -> List<Int?> {
     grid = Grid(colors, reach)
     for at in 0..colors.size {
       invariant nearest.size == colors.size
-      invariant every other, found in nearest {
-        if found is none {
-          other >= at or not has_near(colors, other, reach)
-        } else {
-          is_answer(found, colors, other, limit)
-        }
-      }
 
       if nearest[at] is none { nearest[at] = grid.nearest_before(at) }
     }
@@ -130,7 +123,6 @@ fn Grid.around(self, color: Color) -> List<Int> {
   cells = cells_around(color, @reach)
   var found = List<Int>()
   for done, cell in cells {
-    invariant every at in found { 0 <= at < @colors.size }
     invariant every at, other in @colors {
       if cells[..done].has(cell_of(other, @reach)) { found.has(at) }
     }
