@@ -7,6 +7,7 @@ one notation, with only as many digits as each color needs.
     stet build -o tmp/swatch
     tmp/swatch canyon.palette --over 'night sky'
     tmp/swatch canyon.palette --to hsl --palette-only > tmp/canyon-hsl.palette
+    tmp/swatch canyon.palette --link --near 2
 
 Given canyon.palette:
 
@@ -53,6 +54,8 @@ the first run prints:
 | `FILE` | The palette, which is never changed. Without one, or with `-`, it reads standard input. |
 | `--to NAME` | The notation to write: `hex` (the default, and always the shortest), `rgb` or `hsl`. |
 | `--over COLOR` | The background: any opaque color, name or mix. It's `#fff` by default. |
+| `--near N` | Also list the colors that are within N levels of an earlier one. N is from 1 to 32. |
+| `--link` | Keep names and mixes in the rewrite, and set copies of a color to one name. |
 | `--palette-only` | Print just the rewritten palette. |
 
 Warnings and errors go to standard error. The exit code is 0 even if values were clamped, 1 for
@@ -73,6 +76,28 @@ several words, its case doesn't matter, and it can be used before the line that 
 | A mix of two of those | `mix(ochre, clay)`, `mix(ochre 75%, #124)`, `mix(ochre 75%, white 25%)` |
 
 Colors mix in HSL. To mix a mix, give it a name.
+
+## Cleaning up a palette
+A plain rewrite flattens every name and mix. With `--link` they stay, so you can still change one
+swatch and have the rest follow. Where several lines spell out the same color, the first that has a
+name keeps it, and the others are set to that name. The third run above ends with:
+
+    Palette in hex
+    // Canyon at dusk
+    ochre     = #c83  // the walls
+    clay      = #cc8733
+    sandstone = ochre
+    dusk      = mix(ochre, night sky 25%)
+    night sky = #124
+    haze      = #ffffff80
+    flare     = #ff7800cc
+
+A color that was traded as whole percentages often comes back a level or two off. `--near N` lists
+each color whose four channels are all within N levels of an earlier one, and names the nearest.
+These are only reported, and never merged. In that run, this comes after Duplicates:
+
+    Near duplicates (within 2)
+      clay  #cc8733  1 from ochre, #c83
 
 ## What's proved and what's tested
 **Proved,** for calls that return, with where each proof stops:
@@ -99,23 +124,35 @@ Colors mix in HSL. To mix a mix, give it a name.
   if none does. The background is resolved in the same way, and that fails only if its text gives no
   color. Finding the ends of lines, a line's grammar, which spellings are the same name, finding
   cycles, and that a good palette is accepted, are only tested.
-- **Rewriting.** A rewrite has each line that was read, in order, with that line's own color. That
-  the filter for control characters leaves names and comments alone is only tested.
+- **Rewriting.** A plain rewrite has each line that was read, in order, with that line's own color.
+  That the filter for control characters leaves names and comments alone is only tested.
+- **Linking.** The value chosen for a line is the keeper's name if the line is another copy of the
+  keeper's literal, and is otherwise the line's own expression. The keeper is the first named line
+  that's set to that literal. How names and mixes are spelled, and that the linked palette is made of
+  those values, are only tested.
 - **Duplicates.** A group is all the swatches of one color and no others. No duplicate is missed,
   and no color has two groups.
+- **Near duplicates.** Each distinct color is found once, at its first swatch, exactly if an earlier
+  one is within N. It's paired with the nearest, or the earliest of those on a tie. Printing the
+  pairs as rows is only tested.
 - **Backgrounds.** Each channel over a background is the nearest level to the exact blend.
 
 **Checked on every call:** each color that's written is parsed again, and the program stops before
 it prints the result unless that gives the same four channels with nothing clamped. For `rgb()` and
-`hsl()`, it's this check that makes a rewrite faithful.
+`hsl()`, it's this check that makes a rewrite faithful. A linked palette is parsed again as a whole,
+and the program stops unless that gives no error or warning, and the same names and channels.
 
 **Only tested,** besides the above: that an `hsl()` has the fewest digits, that a huge hue
-keeps its angle, the words, what goes into each section of the report, and that nothing else panics.
+keeps its angle, that linking twice changes nothing, the words, what goes into each section of the
+report, and that nothing else panics.
 
 | Check | What it does |
 |-|-|
 | src/rewriting.tests | Rewrites drawn palettes, and ones with a stray character at each position. |
+| src/linking.tests | Links drawn palettes, and ones with a stray character, then reads them back and links them again. |
 | src/words.tests | Pins each edge between two words. |
 | test/reference.py | Compares the whole report on 10,000 random colors and mixes with test/model.py, in each notation and over four backgrounds. |
+| test/cleanup.py | Compares `--link` in each notation, and `--near` at each N, with a slow model on 2,000 crowded swatches. |
+| test/large.sh | Runs long chains and cycles, and both of those options on 100,000 swatches. |
 | test/damaged.py | Damages good lines in every small way. A separate grammar says which have to be refused, and what color the rest have. |
 | slow/every_color.stet | Checks that the `hsl()` of all 16.7 million opaque colors reads back, and that no other with up to three decimal places in all has fewer digits. It takes several minutes, and `stet test` doesn't run it. |
