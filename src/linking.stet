@@ -5,13 +5,14 @@ import ./line { Line }
 import ./mixing { whole_mix }
 import ./notation { Notation }
 import ./number
-import ./palette { Palette, Remark, split_lines }
+import ./palette { Palette, Remark, Swatch, split_lines }
 import ./rewriting
 
 pub fn link(palette: Palette, notation: Notation) -> Text {
   claim reads_back(result, palette)
 
-  text = protect_start(rewriting.with_values(palette, linked_values(palette, notation)))
+  values = linked_values(palette, palette.expressions(), notation)
+  text = protect_start(rewriting.with_values(palette, values))
 
   // People replace their palettes with this text, so stopping is better than changing a swatch.
   if not reads_back(text, palette) { panic("a linked palette doesn't read back") }
@@ -19,29 +20,32 @@ pub fn link(palette: Palette, notation: Notation) -> Text {
 }
 
 // Returns the text that each swatch is set to.
-fn linked_values(palette: Palette, notation: Notation) -> List<Text> {
+fn linked_values(palette: Palette, expressions: [Expression], notation: Notation) -> List<Text> {
+  require expressions.size == palette.swatches.size
+
   claim result.size == palette.swatches.size
 
   // A copy of a literal is set to its keeper's name, and any other line says what it did before.
-  claim every at, set_to in palette.expressions {
+  claim every at, set_to in expressions {
     if set_to is :single(:color(color)) {
       every keeper in 0..result.size {
-        if keeper != at and is_keeper(palette, keeper, color) {
+        if keeper != at and is_keeper(palette.swatches, expressions, keeper, color) {
           result[at] == palette.swatches[keeper].name
         }
       }
     }
   }
 
-  claim every at, set_to in palette.expressions {
+  claim every at, set_to in expressions {
     result[at] == write_expression(set_to, palette, notation)
-      or (set_to is :single(:color(color))
-        and any keeper in 0..result.size { keeper != at and is_keeper(palette, keeper, color) })
+      or (set_to is :single(:color(color)) and any keeper in 0..result.size {
+        keeper != at and is_keeper(palette.swatches, expressions, keeper, color)
+      })
   }
 
-  keepers = find_keepers(palette)
+  keepers = find_keepers(palette.swatches, expressions)
   List.filled_by(palette.swatches.size, at => {
-    set_to = palette.expressions[at]
+    set_to = expressions[at]
     if set_to is :single(:color(color)) and keepers.get(color) is some(keeper) and keeper != at {
       palette.swatches[keeper].label()
     } else {
@@ -51,17 +55,19 @@ fn linked_values(palette: Palette, notation: Notation) -> List<Text> {
 }
 
 // Finds the first swatch that has a name and is set to a literal, for each color that has one.
-fn find_keepers(palette: Palette) -> Map<Color, Int> {
-  claim every color, at in result { is_keeper(palette, at, color) }
-  claim every at, set_to in palette.expressions {
-    if set_to is :single(:color(color)) and is_named_literal(palette, at, color) {
+fn find_keepers(swatches: [Swatch], expressions: [Expression]) -> Map<Color, Int> {
+  require expressions.size == swatches.size
+
+  claim every color, at in result { is_keeper(swatches, expressions, at, color) }
+  claim every at, set_to in expressions {
+    if set_to is :single(:color(color)) and is_named_literal(swatches, expressions, at, color) {
       result.has(color)
     }
   }
 
   var keepers = Map<Color, Int>()
-  for at, swatch in palette.swatches {
-    if swatch.name is not none and palette.expressions[at] is :single(:color(color)) {
+  for at, swatch in swatches {
+    if swatch.name is not none and expressions[at] is :single(:color(color)) {
       if not keepers.has(color) { keepers[color] = at }
     }
   }
@@ -101,13 +107,18 @@ fn reads_back(text: Str, palette: Palette) -> Bool {
   remarks.is_empty() and found?.swatches == palette.swatches
 }
 
-spec fn is_keeper(palette: Palette, at: Int, color: Color) -> Bool {
-  is_named_literal(palette, at, color)
-    and every earlier in 0..at { not is_named_literal(palette, earlier, color) }
+spec fn is_keeper(swatches: [Swatch], expressions: [Expression], at: Int, color: Color) -> Bool {
+  is_named_literal(swatches, expressions, at, color)
+    and every earlier in 0..at { not is_named_literal(swatches, expressions, earlier, color) }
 }
 
-spec fn is_named_literal(palette: Palette, at: Int, color: Color) -> Bool {
-  0 <= at < palette.swatches.size
-    and palette.swatches[at].name is not none
-    and palette.expressions[at] == :single(:color(color))
+spec fn is_named_literal(
+  swatches: [Swatch],
+  expressions: [Expression],
+  at: Int,
+  color: Color,
+) -> Bool {
+  0 <= at < min(swatches.size, expressions.size)
+    and swatches[at].name is not none
+    and expressions[at] == :single(:color(color))
 }

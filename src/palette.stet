@@ -17,11 +17,8 @@ pub fn Swatch.label(self) -> Text { @name else "(line {@line_number})" }
 pub type Palette {
   pub readonly lines: List<Line>,
   pub readonly swatches: List<Swatch>,
-  pub readonly expressions: List<Expression>,  // This has what each swatch is set to.
-  positions: Map<Text, Int>,                   // This finds a swatch by its name's key.
+  positions: Map<Text, Int>,  // This finds a swatch by its name's key.
 }
-  claim @expressions.size == @swatches.size
-
   // No two swatches share a line.
   claim every at, swatch in @swatches {
     1 <= swatch.line_number <= @lines.size
@@ -54,12 +51,6 @@ pub fn Palette.parse(text: Str, edit remarks: List<Remark>) -> Palette? {
   claim if result is some(parsed) {
     every at, swatch in parsed.swatches {
       parsed.has_as_written(at, parsed.lines[swatch.line_number - 1])
-    }
-  }
-
-  claim if result is some(parsed) {
-    every at, swatch in parsed.swatches {
-      expression_in(parsed.lines[swatch.line_number - 1].value) == parsed.expressions[at]
     }
   }
 
@@ -110,12 +101,9 @@ pub fn Palette.parse(text: Str, edit remarks: List<Remark>) -> Palette? {
     color: resolved[at] else panic("only a mistake leaves a swatch unresolved"),
   })
 
-  expressions =
-    entries.map(entry => entry.expression else panic("only a mistake has no expression"))
-
   prove resolved == swatches.map(swatch => some(swatch.color))
   prove finds_every_name(positions, entries, lines)
-  Palette { lines, swatches, expressions, positions }
+  Palette { lines, swatches, positions }
 }
 
 // Works out a color that's given outside the palette, and may use its names.
@@ -140,6 +128,18 @@ pub fn Palette.evaluate(self, text: Str, edit clamps: List<Clamp>) -> Color {
   parsed.evaluate(name => {
     if @positions.get(name.key) is some(at) { @swatches[at].color } else { css_color(name) }
   }) else panic("every name was just found")
+}
+
+// Returns what each swatch is set to. Keeping these from `parse` would slow down every run.
+pub fn Palette.expressions(self) -> List<Expression> {
+  claim result.size == @swatches.size
+  claim every at, swatch in @swatches {
+    expression_in(@lines[swatch.line_number - 1].value) == result[at]
+  }
+
+  @swatches.map(swatch => {
+    expression_in(@lines[swatch.line_number - 1].value) else panic("each line was read before")
+  })
 }
 
 // Spells a name as its swatch does. One of CSS's is in lower case.
@@ -297,7 +297,7 @@ spec fn operand_meaning(operand: Operand, positions: Map<Text, Int>, known: [Col
   }
 }
 
-// These two are for claims, which can't make a call that fails or that edits its argument.
+// Claims use these two, since they can't make a call that fails or that edits its argument.
 fn name_on(line: Line) -> Name? {
   some(expression.parse_name(try line.name())) catch _ { none }
 }
