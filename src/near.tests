@@ -1,5 +1,3 @@
-import arrays
-
 fn swatches_of(colors: [Color]) -> List<Swatch> {
   List.filled_by(colors.size, at => Swatch { line_number: at + 1, name: none, color: colors[at] })
 }
@@ -65,9 +63,15 @@ test "the search agrees with comparing every pair" (
   spread: Reach,
   limit: Reach,
 ) {
-  colors = offsets.map(offset => {
-    arrays.map([0, 1, 2, 3], channel => corner[channel] +% offset[channel] % u8(2 * spread))
-  })
+  var colors = List<[u8; 4]>()
+  for offset in offsets {
+    var color = copy corner
+    for channel in 0..4 {
+      color[channel] = color[channel] +% offset[channel] % u8(2 * spread)
+    }
+
+    colors.push(color)
+  }
 
   expect paired_lines(colors.map(color_of), limit) == slowly_paired_lines(colors, limit)
 }
