@@ -1,7 +1,9 @@
 # Notes
 
 ## Open questions
-None.
+- Should `--names` write a name that the palette defines, if that swatch has the very color? Given
+  `gold = #ffd700` and `lamp = #ffd700`, `lamp = gold` would read back, but it would mean the swatch
+  and not CSS's color, and would follow a later edit to it. For now, `lamp` stays `#ffd700`.
 
 ## Rules that must always hold
 1. A rewritten color reads back to the same red, green, blue and alpha.
@@ -13,8 +15,11 @@ None.
 7. A line that can't be read or resolved is never dropped or guessed at.
 8. A linked palette reads back without an error or a warning, and every swatch has the same name and
    four channels as before.
-9. Linking a linked palette again, in the same notation, changes nothing.
+9. Linking a linked palette again, in the same notation, changes nothing, unless only the second
+   run has `--names`.
 10. With `--near N`, every color within N of a different, earlier color is listed, and no other is.
+11. No line of the rewritten palette is longer with `--names` than without it.
+12. `--names` changes only the rewritten palette, and no answer changes without it.
 
 ## Other rules
 ### Reading
@@ -55,7 +60,8 @@ None.
 ### Linking
 - `--link` changes only the rewritten palette, and only what each line is set to.
 - A name stays a name. It's spelled as the report spells that swatch, or in lower case if it's CSS's.
-- A mix stays a mix, with its parts in order, and a literal part (hex, RGB or HSL) stays literal.
+- A mix stays a mix, with its parts in order, and a literal part (hex, RGB or HSL) stays literal,
+  unless `--names` gives it CSS's name.
   The share is the second part's, after clamping, and is left out at 50%. It's written as it's kept,
   to six places and with no spare zero, so `10.0000001%` becomes `10.000001%`.
 - Of the lines that are set to literals with the same four channels, the first with a name is the
@@ -63,6 +69,16 @@ None.
   that's set to a name or a mix is never a keeper, and is never pointed at one.
 - A name may begin with a byte-order mark, as when two files are joined. If a linked palette would
   start with that mark, and losing it would change a swatch's name or the indent, a space goes first.
+
+### With `--names`
+- A color is written as CSS's name, in lower case, if all four channels match and the name has fewer
+  characters than the notation. On a tie the notation stays. `transparent` is only `#0000`.
+- A name that the palette defines, on any line and in any spelling, isn't CSS's there, and is never
+  used. So `gold = #ffd700` stays, and so does `#f00` in a palette that has `Red = #c00`.
+- Of two names for one color, the first in the alphabet is used, or the second if the palette
+  defines the first.
+- With `--link`, it applies wherever a literal would be written, including a mix's part. Keepers are
+  chosen from the lines as they were typed. One that becomes a name is no keeper in a later run.
 
 ### The report
 - Two colors are the same only if all four channels agree, even if both are fully transparent. So
