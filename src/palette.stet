@@ -1,11 +1,11 @@
 // Reads a palette, and resolves the names in it.
 part proofs/palette
 
-import colors
 import graph { Graph }
 import unicode
 import ./clamping { Amount, Clamp }
 import ./color { Color }
+import ./css
 import ./expression { Expression, Name, Operand }
 import ./line { Line }
 import ./mixing
@@ -236,11 +236,7 @@ fn unknown_names(parsed: Expression, positions: Map<Text, Int>) -> List<Text> {
   unknown.map(name => "no swatch is named \"{name.text}\"")
 }
 
-// A name has no # or bracket, so this can only match one of CSS's names, such as white.
-fn css_color(name: Name) -> Color? {
-  found = try colors.parse(name.key)
-  Color(found.red(), found.green(), found.blue(), found.alpha())
-}
+fn css_color(name: Name) -> Color? { css.color_named(name.key) }
 
 // Whether there's a remark for each clamp that has been recorded so far, at any depth.
 spec fn reports_every_clamp(remarks: [Remark]) -> Bool {
