@@ -3,15 +3,15 @@ import ./color { Color }
 import ./expression { Expression, Operand }
 import ./line { Line }
 import ./mixing { whole_mix }
-import ./notation { Notation }
 import ./number
 import ./palette { Palette, Remark, Swatch, split_lines }
 import ./rewriting
+import ./style { Style }
 
-pub fn link(palette: Palette, notation: Notation) -> Text {
+pub fn link(palette: Palette, style: Style) -> Text {
   claim reads_back(result, palette)
 
-  values = linked_values(palette, palette.expressions(), notation)
+  values = linked_values(palette, palette.expressions(), style)
   text = protect_start(rewriting.with_values(palette, values))
 
   // People replace their palettes with this text, so stopping is better than changing a swatch.
@@ -20,7 +20,7 @@ pub fn link(palette: Palette, notation: Notation) -> Text {
 }
 
 // Returns the text that each swatch is set to.
-fn linked_values(palette: Palette, expressions: [Expression], notation: Notation) -> List<Text> {
+fn linked_values(palette: Palette, expressions: [Expression], style: Style) -> List<Text> {
   require expressions.size == palette.swatches.size
 
   claim result.size == palette.swatches.size
@@ -37,7 +37,7 @@ fn linked_values(palette: Palette, expressions: [Expression], notation: Notation
   }
 
   claim every at, set_to in expressions {
-    result[at] == write_expression(set_to, palette, notation)
+    result[at] == write_expression(set_to, palette, style)
       or (set_to is :single(:color(color)) and any keeper in 0..result.size {
         keeper != at and is_keeper(palette.swatches, expressions, keeper, color)
       })
@@ -49,7 +49,7 @@ fn linked_values(palette: Palette, expressions: [Expression], notation: Notation
     if set_to is :single(:color(color)) and keepers.get(color) is some(keeper) and keeper != at {
       palette.swatches[keeper].label()
     } else {
-      write_expression(set_to, palette, notation)
+      write_expression(set_to, palette, style)
     }
   })
 }
@@ -75,19 +75,19 @@ fn find_keepers(swatches: [Swatch], expressions: [Expression]) -> Map<Color, Int
   keepers
 }
 
-fn write_expression(set_to: Expression, palette: Palette, notation: Notation) -> Text {
+fn write_expression(set_to: Expression, palette: Palette, style: Style) -> Text {
   match set_to {
-    :single(operand) => write_operand(operand, palette, notation)
+    :single(operand) => write_operand(operand, palette, style)
     :mix(first, second, share) => {
-      parts = [first, second].map(operand => write_operand(operand, palette, notation)).join(", ")
+      parts = [first, second].map(operand => write_operand(operand, palette, style)).join(", ")
       if 2 * share == whole_mix { "mix({parts})" } else { "mix({parts} {number.write(share)}%)" }
     }
   }
 }
 
-fn write_operand(operand: Operand, palette: Palette, notation: Notation) -> Text {
+fn write_operand(operand: Operand, palette: Palette, style: Style) -> Text {
   match operand {
-    :color(color) => notation.write(color)
+    :color(color) => style.write(color, palette)
     :name(name) => palette.spelling(name)
   }
 }

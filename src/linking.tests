@@ -1,9 +1,11 @@
+import ./notation { Notation }
+
 fn parsed(text: Str) -> Palette {
   var remarks = List<Remark>()
   Palette.parse(text, edit remarks) else panic("this palette is valid")
 }
 
-fn linked(text: Str, notation: Notation = :hex) -> Text { link(parsed(text), notation) }
+fn linked(text: Str, notation: Notation = :hex) -> Text { link(parsed(text), Style { notation }) }
 
 test "a name is spelled as its swatch is, or in lower case if it's CSS's" {
   expect linked("NIGHT SKY\nNight \t Sky = #124") == "Night Sky\nNight \t Sky = #124\n"
@@ -62,7 +64,7 @@ test "only the first named literal is a keeper, and only literals are pointed at
 fn expect_linking_is_safe(text: Str, notation: Notation = :hex) {
   var remarks = List<Remark>()
   before = Palette.parse(text, edit remarks) else return
-  once = link(before, notation)
+  once = link(before, Style { notation })
 
   remarks.clear()
   expect Palette.parse(once, edit remarks)?.swatches == before.swatches and remarks.is_empty()

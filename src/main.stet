@@ -11,6 +11,7 @@ import ./notation { Notation }
 import ./palette { Palette, Remark }
 import ./report
 import ./rewriting
+import ./style { Style }
 
 // Describes a palette's colors, groups its duplicates, and rewrites it in one notation.
 data Options {
@@ -19,6 +20,7 @@ data Options {
   over: Text = "#fff",    // the background: an opaque color, a name or a mix
   near: Reach?,           // list the colors that are within N levels of an earlier one
   link: Bool,             // keep names and mixes in the rewrite, and set copies to one name
+  names: Bool,            // write CSS's name for a color in the rewrite, where that's shorter
   palette_only: Bool,     // print just the rewritten palette
 }
 
@@ -117,10 +119,11 @@ fn run(options: Options) {
   text = read_input(options.file)
   parsed = parse_palette(text)
   background = choose_background(parsed, options.over)
+  style = Style { notation: options.to, prefers_names: options.names }
   rewritten = if options.link {
-    linking.link(parsed, options.to)
+    linking.link(parsed, style)
   } else {
-    rewriting.rewrite(parsed, options.to)
+    rewriting.rewrite(parsed, style)
   }
 
   output = if options.palette_only {

@@ -147,6 +147,17 @@ pub fn Palette.spelling(self, name: Name) -> Text {
   if @positions.get(name.key) is some(at) { @swatches[at].label() } else { name.key }
 }
 
+// Returns the first of CSS's names for this color that no swatch hides.
+pub fn Palette.css_name(self, color: Color) -> Text? {
+  css.names_of(color).first_where(text => @reads_as_css_name(text, color))
+}
+
+fn Palette.reads_as_css_name(self, text: Str, color: Color) -> Bool {
+  expression_in(text) is some(:single(:name(name)))
+    and not @positions.has(name.key)
+    and css_color(name) == color
+}
+
 pub fn split_lines(text: Str) -> List<Line> {
   pieces = text.trim_prefix("\u{feff}").lines()
   var lines = pieces.flat_map(piece => {

@@ -1,5 +1,6 @@
 import ./palette { Remark }
 import ./rewriting
+import ./style { Style }
 
 test "a report grows no faster than its palette, whichever part of a line is long" {
   filler = "0".repeat(5_000)
@@ -16,6 +17,6 @@ test "a report grows no faster than its palette, whichever part of a line is lon
 
   // Each six-byte line is described, grouped, blended and rewritten, in under 240 bytes.
   notation = each(Notation.all)
-  rewritten = rewriting.rewrite(parsed, notation)
+  rewritten = rewriting.rewrite(parsed, Style { notation })
   expect write(parsed, notation, Color(0, 0, 0), none, rewritten).size < 40 * text.size
 }

@@ -1,22 +1,22 @@
-// Writes a palette again with all of its colors in one notation.
+// Writes a palette again with all of its colors in one style.
 import printf
 import ./line { Line }
-import ./notation { Notation }
 import ./palette { Palette }
+import ./style { Style }
 
-pub fn rewrite(palette: Palette, notation: Notation) -> Text {
-  spec colors = by_line(palette, written_colors(palette, notation))
+pub fn rewrite(palette: Palette, style: Style) -> Text {
+  spec colors = by_line(palette, written_colors(palette, style))
   claim result.bytes == range_list(0, palette.lines.size)
     .flat_map(at => rewrite_line(palette.lines[at], colors[at]).bytes)
 
-  with_values(palette, written_colors(palette, notation))
+  with_values(palette, written_colors(palette, style))
 }
 
-fn written_colors(palette: Palette, notation: Notation) -> List<Text> {
+fn written_colors(palette: Palette, style: Style) -> List<Text> {
   claim result.size == palette.swatches.size
-  claim every at, swatch in palette.swatches { result[at] == notation.write(swatch.color) }
+  claim every at, swatch in palette.swatches { result[at] == style.write(swatch.color, palette) }
 
-  palette.swatches.map(swatch => notation.write(swatch.color))
+  palette.swatches.map(swatch => style.write(swatch.color, palette))
 }
 
 // Sets each swatch to its text in `values`. Names, spacing, comments and blank lines stay as they

@@ -1,8 +1,9 @@
+import ./notation { Notation }
 import ./palette { Remark }
 
 fn rewritten(text: Str, notation: Notation = :hex) -> Text? {
   var remarks = List<Remark>()
-  rewrite(try Palette.parse(text, edit remarks), notation)
+  rewrite(try Palette.parse(text, edit remarks), Style { notation })
 }
 
 table Gap   | typed: Str | kept: Str {
@@ -97,7 +98,7 @@ test rewritten {
 fn expect_refused_or_kept(text: Str) {
   var remarks = List<Remark>()
   before = Palette.parse(text, edit remarks) else return
-  new_text = rewrite(before, :hex)
+  new_text = rewrite(before, Style { notation: :hex })
 
   remarks.clear()
   after = Palette.parse(new_text, edit remarks)
