@@ -64,12 +64,18 @@ test "only the first named literal is a keeper, and only literals are pointed at
 fn expect_linking_is_safe(text: Str, notation: Notation = :hex) {
   var remarks = List<Remark>()
   before = Palette.parse(text, edit remarks) else return
-  once = link(before, Style { notation })
+  styles = [false, true].map(prefers_names => Style { notation, prefers_names })
+  outputs = styles.map(style => link(before, style))
 
-  remarks.clear()
-  expect Palette.parse(once, edit remarks)?.swatches == before.swatches and remarks.is_empty()
-  expect linked(once, notation) == once
-  expect once.chars.all(symbol => symbol is '\t' | '\n' or not symbol.is_unsafe_to_print())
+  for at, once in outputs {
+    remarks.clear()
+    expect Palette.parse(once, edit remarks)?.swatches == before.swatches and remarks.is_empty()
+    expect link(parsed(once), styles[at]) == once
+    expect once.chars.all(symbol => symbol is '\t' | '\n' or not symbol.is_unsafe_to_print())
+  }
+
+  plain_lines = outputs[0].lines()
+  for at, line in outputs[1].lines() { expect line.char_count() <= plain_lines[at].char_count() }
 }
 
 // There are few of these, so that drawn lines often have the same color.
@@ -109,7 +115,8 @@ test "a linked palette reads back, and linking it again changes nothing" (
 }
 
 fn expect_safe_with_stray(stray: Str) {
-  for sample in ["#123\n a b = #123 // c\nd: mix(a b 5%, red)", "a = #123\n#123"] {
+  samples = ["#123\n a b = #123 // c\nd: mix(a b 5%, red)", "a = #123\n#123", "#f00\nred=#c00"]
+  for sample in samples {
     for at in 0..=sample.size {
       expect_linking_is_safe("{sample[..at]}{stray}{sample[at..]}")
     }

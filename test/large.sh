@@ -37,3 +37,9 @@ awk 'BEGIN {
 }' > packed
 timeout 30 "$PROGRAM" packed --link --near 32 > out
 [ "$(grep -c '  1 from ' out)" = 104975 ]
+
+# With --names, 200,000 swatches have a name to write, and half of those names are hidden.
+awk 'BEGIN { for (i = 0; i < 100000; i++) printf "a%d = #ffd700\nb%d = #000080\n", i, i }' > named
+echo 'navy = #124' >> named
+timeout 30 "$PROGRAM" named --names --palette-only > out
+sed 's/#ffd700/gold/' named | cmp - out
