@@ -92,6 +92,16 @@ fn write_operand(operand: Operand, palette: Palette, style: Style) -> Text {
   }
 }
 
+// No swatch is set to a longer text for preferring names.
+pub proof fn names_never_lengthen(palette: Palette, expressions: [Expression], style: Style) {
+  require expressions.size == palette.swatches.size
+
+  claim if linked_values(palette, expressions, style) returns values
+      and linked_values(palette, expressions, Style { notation: style.notation }) returns plain {
+    every at, value in values { value.size <= plain[at].size }
+  }
+}
+
 // A name may begin with a byte-order mark, which a reader drops from the start of a file. If that
 // would change the first line's name or indent, a space in front keeps the mark.
 fn protect_start(take text: Text) -> Text {

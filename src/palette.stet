@@ -149,6 +149,13 @@ pub fn Palette.spelling(self, name: Name) -> Text {
 
 // Returns the first of CSS's names for this color that no swatch hides.
 pub fn Palette.css_name(self, color: Color) -> Text? {
+  claim if result is some(text) { @color_said_by(text) == color }
+
+  // It never ties a swatch to another, or to itself.
+  claim if result is some(text) {
+    expression_in(text) is some(:single(:name(name))) and not @positions.has(name.key)
+  }
+
   css.names_of(color).first_where(text => @reads_as_css_name(text, color))
 }
 
@@ -278,7 +285,7 @@ spec fn Palette.has_as_written(self, at: Int, line: Line) -> Bool {
   is_named and @color_said_by(line.value) == swatch.color
 }
 
-spec fn Palette.color_said_by(self, text: Str) -> Color? {
+pub spec fn Palette.color_said_by(self, text: Str) -> Color? {
   meaning(try expression_in(text), @positions, @swatches.map(swatch => some(swatch.color)))
 }
 

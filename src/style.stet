@@ -6,6 +6,15 @@ import ./palette { Palette }
 pub data Style { notation: Notation, prefers_names: Bool = false }
 
 pub fn Style.write(self, color: Color, palette: Palette) -> Text {
+  spec plain = @notation.write(color)
+  claim if not @prefers_names { result == plain }
+
+  // Anything but the notation is shorter, and is the same color in this palette.
+  claim result == plain or (result.size < plain.size and palette.color_said_by(result) == color)
+  claim if @prefers_names and palette.css_name(color) is some(name) and name.size < plain.size {
+    result == name
+  }
+
   literal = @notation.write(color)
   if not @prefers_names { return literal }
 
