@@ -56,6 +56,7 @@ the first run prints:
 | `--over COLOR` | The background: any opaque color, name or mix. It's `#fff` by default. |
 | `--near N` | Also list the colors that are within N levels of an earlier one. N is from 1 to 32. |
 | `--link` | Keep names and mixes in the rewrite, and set copies of a color to one name. |
+| `--names` | In the rewrite, write CSS's name for a color where that's shorter. |
 | `--palette-only` | Print just the rewritten palette. |
 
 Warnings and errors go to standard error. The exit code is 0 even if values were clamped, 1 for
@@ -99,6 +100,21 @@ These are only reported, and never merged. In that run, this comes after Duplica
     Near duplicates (within 2)
       clay  #cc8733  1 from ochre, #c83
 
+## Writing names
+With `--names`, the rewritten palette has CSS's name for a color wherever that has fewer characters.
+All four channels have to match, and on a tie the notation stays. The rest of the report is the same.
+
+| Typed | `--names` | `--names --to rgb` |
+|-|-|-|
+| `#FFD700` | `gold` | `gold` |
+| `#ffd70080` | `#ffd70080` | `rgb(255 215 0 / .5)` |
+| `blue` | `#00f` | `blue` |
+| `cyan` | `#0ff` | `aqua` |
+
+With `--link` too, it applies wherever a literal would be written, so `mix(#000080, #fff 25%)`
+becomes `mix(navy, #fff 25%)`. A name that your palette defines means your swatch, so `--names` never
+uses it: `gold = #ffd700` stays as it is, and so does `#f00` if you have a swatch named `red`.
+
 ## What's proved and what's tested
 **Proved,** for calls that return, with where each proof stops:
 - **Writing.** The hex digits written for a color read back to its four channels, and no shorter
@@ -130,6 +146,10 @@ These are only reported, and never merged. In that run, this comes after Duplica
   keeper's literal, and is otherwise the line's own expression. The keeper is the first named line
   that's set to that literal. How names and mixes are spelled, and that the linked palette is made of
   those values, are only tested.
+- **Names.** A color is written in its notation unless `--names` is given and a shorter name was
+  found, and then it's written as that name. No swatch is set to a longer text with `--names`, linked
+  or not. Finding every name, choosing between two, and that a whole linked line is no longer, are
+  only tested.
 - **Duplicates.** A group is all the swatches of one color and no others. No duplicate is missed,
   and no color has two groups.
 - **Near duplicates.** Each distinct color is found once, at its first swatch, exactly if an earlier
@@ -137,10 +157,12 @@ These are only reported, and never merged. In that run, this comes after Duplica
   pairs as rows is only tested.
 - **Backgrounds.** Each channel over a background is the nearest level to the exact blend.
 
-**Checked on every call:** each color that's written is parsed again, and the program stops before
+**Checked on every call:** each literal that's written is parsed again, and the program stops before
 it prints the result unless that gives the same four channels with nothing clamped. For `rgb()` and
 `hsl()`, it's this check that makes a rewrite faithful. A linked palette is parsed again as a whole,
 and the program stops unless that gives no error or warning, and the same names and channels.
+`--names` parses a name before it uses it, and passes it over unless it's CSS's name for the same
+four channels and no swatch has it.
 
 **Only tested,** besides the above: that an `hsl()` has the fewest digits, that a huge hue
 keeps its angle, that linking twice changes nothing, the words, what goes into each section of the
@@ -149,10 +171,11 @@ report, and that nothing else panics.
 | Check | What it does |
 |-|-|
 | src/rewriting.tests | Rewrites drawn palettes, and ones with a stray character at each position. |
-| src/linking.tests | Links drawn palettes, and ones with a stray character, then reads them back and links them again. |
+| src/linking.tests | Links drawn palettes, and ones with a stray character, with and without `--names`, then reads them back and links them again. |
 | src/words.tests | Pins each edge between two words. |
 | test/reference.py | Compares the whole report on 10,000 random colors and mixes with test/model.py, in each notation and over four backgrounds. |
 | test/cleanup.py | Compares `--link` in each notation, and `--near` at each N, with a slow model on 2,000 crowded swatches. |
-| test/large.sh | Runs long chains and cycles, and both of those options on 100,000 swatches. |
+| test/names.py | Compares `--names` with a slow model on all 149 names, in each notation, linked or not, in palettes that define none, some or all of them. |
+| test/large.sh | Runs long chains and cycles, and `--link`, `--near` and `--names` on 100,000 swatches or more. |
 | test/damaged.py | Damages good lines in every small way. A separate grammar says which have to be refused, and what color the rest have. |
 | slow/every_color.stet | Checks that the `hsl()` of all 16.7 million opaque colors reads back, and that no other with up to three decimal places in all has fewer digits. It takes several minutes, and `stet test` doesn't run it. |
