@@ -116,57 +116,63 @@ becomes `mix(navy, #fff 25%)`. A name that your palette defines means your swatc
 uses it: `gold = #ffd700` stays as it is, and so does `#f00` if you have a swatch named `red`.
 
 ## What's proved and what's tested
-**Proved,** for calls that return, with where each proof stops:
-- **Writing.** The hex digits written for a color read back to its four channels, and no shorter
-  ones do. The number chosen for an alpha rounds back to it, and has one, two or no decimal places
-  whenever a number that short would do. Printing a number with no spare zero is only tested.
-- **HSL.** By CSS's formula, the hue, saturation and lightness worked out for a color give exactly
-  its channels. Going the other way, each channel is the nearest level to CSS's, and a half rounds up.
-  That's for the numbers as they're kept, to six decimal places.
-- **Mixing.** A mix's hue lies on the shorter arc between the hues of its two eight-bit colors, and
-  divides it by the shares. Mixed with a gray, a color keeps its hue. Saturation, lightness and alpha
-  are weighted means, and the mix's channels are those values rounded once. Mixing never panics. The
-  way between opposite hues is only tested.
-- **A mix adds no tint.** If one color has more red than green and the other has no less, the mix
-  has no less either. The same goes for any two channels, and for a gray mixed with a color in which
-  they're equal.
-- **Clamping.** A channel, percentage, alpha or share is recorded as clamped exactly when it's out of
-  range as written, however many digits it has. No color is printed until each recorded clamp, in the
-  palette or the background, has had a warning written to standard error. That each place in a color
-  is read with the right range, and the warning's words and line number, are only tested.
-- **Reading a palette.** It's refused exactly when a mistake is recorded. Otherwise each line with
-  more than a comment is one swatch, with the name on that line and the color that the line says,
-  given the other swatches. A name stands for the one swatch that has it, and for CSS's color only
-  if none does. The background is resolved in the same way, and that fails only if its text gives no
-  color. Finding the ends of lines, a line's grammar, which spellings are the same name, finding
-  cycles, and that a good palette is accepted, are only tested.
-- **Rewriting.** A plain rewrite has each line that was read, in order, with that line's own color.
-  That the filter for control characters leaves names and comments alone is only tested.
-- **Linking.** The value chosen for a line is the keeper's name if the line is another copy of the
-  keeper's literal, and is otherwise the line's own expression. The keeper is the first named line
-  that's set to that literal. How names and mixes are spelled, and that the linked palette is made of
-  those values, are only tested.
-- **Names.** A color is written in its notation unless `--names` is given and a shorter name was
-  found, and then it's written as that name. No swatch is set to a longer text with `--names`, linked
-  or not. Finding every name, choosing between two, and that a whole linked line is no longer, are
-  only tested.
+**Proved.** These rules hold for any palette, unless the program stops with a panic. They share two
+gaps, which are only tested:
+- **What your text means.** That's where lines and comments end, which spellings are the same name,
+  CSS's table of names, and which value each number in `rgb()`, `hsl()` or `mix()` sets.
+- **What's printed.** That's whether each option takes effect, whether colors come out in the
+  notation that you chose, and the report's rows and the messages' words.
+
+The rules are:
+- **Writing.** A color's hex digits read back to its four channels, and no shorter ones do. An
+  alpha's number reads back to the same level, and has the fewest decimal places whenever two or
+  fewer would do. That the rest have three, and that no spare zero is printed, are only tested.
+- **HSL.** Converting a color to HSL loses nothing, before the numbers are shortened for writing.
+  Converting from HSL, with numbers kept to six decimal places, gives each channel the nearest level
+  to CSS's formula. A half rounds up.
+- **Mixing.** A mix's hue lies on the shorter way between its two colors, and divides it by the
+  shares. That goes by their eight-bit channels, whose hues may differ from those you typed. Mixed
+  with a gray, a color keeps its hue. Saturation, lightness and alpha are weighted means. The result
+  is rounded once, at the end, and mixing never panics. The way between opposite hues is only
+  tested.
+- **A mix adds no tint.** If one color has more red than green, and the other has at least as much
+  red as green, the mix has at least as much red as green. The same goes for any two channels.
+  Mixing with a gray keeps two equal channels equal.
+- **Clamping.** A channel, percentage, alpha or share is clamped exactly when it's out of range as
+  written, however many digits it has. No color is printed until each clamp, in the palette or the
+  background, has had a warning. That each number is given the right range, and that a repeated
+  clamp is reported on each of its lines, are only tested.
+- **Reading a palette.** A palette is refused exactly when a mistake is found. Otherwise each line
+  with more than a comment is one swatch, with that line's name and color. A name stands for the one
+  swatch that has it, and for CSS's color only if none does. The same goes for names in the
+  background. That cycles are found, and that a good palette is accepted, are only tested.
+- **Rewriting.** A plain rewrite has every line, in order, each with its own color. That names and
+  comments come through unchanged, apart from control characters, is only tested.
+- **Linking.** Where several lines spell out the same color, the value chosen for the copies is the
+  name of the first one that has a name. That the other lines keep their names and mixes, and that
+  the chosen values end up in the rewrite, are only tested.
+- **Names.** With `--names`, no swatch is set to a longer text, linked or not. In a plain rewrite, a
+  name that's found for a color is used exactly when it's shorter. Finding every name, choosing
+  between two, where `--link` writes them, and that a whole linked line is no longer, are only
+  tested.
 - **Duplicates.** A group is all the swatches of one color and no others. No duplicate is missed,
   and no color has two groups.
 - **Near duplicates.** Each distinct color is found once, at its first swatch, exactly if an earlier
-  one is within N. It's paired with the nearest, or the earliest of those on a tie. Printing the
-  pairs as rows is only tested.
+  one is within N. It's paired with the nearest, or the earliest of those on a tie.
 - **Backgrounds.** Each channel over a background is the nearest level to the exact blend.
 
-**Checked on every call:** each literal that's written is parsed again, and the program stops before
-it prints the result unless that gives the same four channels with nothing clamped. For `rgb()` and
-`hsl()`, it's this check that makes a rewrite faithful. A linked palette is parsed again as a whole,
-and the program stops unless that gives no error or warning, and the same names and channels.
-`--names` parses a name before it uses it, and passes it over unless it's CSS's name for the same
-four channels and no swatch has it.
+**Checked on every call,** by this program's own reader:
+- Each hex, `rgb()` or `hsl()` color that's written is read again. The program stops before it
+  prints the result unless that gives the same four channels with nothing clamped. For `rgb()` and
+  `hsl()`, it's this check that makes a rewrite faithful.
+- A linked palette is read again as a whole. The program stops unless that gives the same names and
+  channels, with no error or warning.
+- `--names` uses a name only if it reads as CSS's name for the same four channels, and no swatch has
+  it.
 
-**Only tested,** besides the above: that an `hsl()` has the fewest digits, that a huge hue
-keeps its angle, that linking twice changes nothing, the words, what goes into each section of the
-report, and that nothing else panics.
+**Only tested,** besides the above: that an `hsl()` has the fewest digits, that a huge hue keeps its
+angle, that a plain rewrite reads back as a whole, that linking twice changes nothing, the words for
+a color, and that nothing else panics.
 
 | Check | What it does |
 |-|-|
