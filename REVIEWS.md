@@ -40,3 +40,54 @@ None of these breaks a rule as NOTES.md has it, but each could hurt a user. The 
 
 I tried the other gaps in NOTES.md, and they seem harmless: an alpha of `.0019607`, ivory's 99%,
 ungrouped `#f000` and `#00f0`, and `lamp = #ffd700` beside a swatch named `gold`.
+
+## 2027-01-08, at fde25aa
+A second review, of what the first left out. **One minor bug:** a good palette is refused.
+
+### The bug
+**A name with an invisible direction mark is refused.** U+200F is ordinary in Hebrew and Arabic text,
+and U+200E often comes along with a paste. This palette has a U+200E after the first `gold`:
+
+    printf 'gold\342\200\216 = #c90\ntrim = gold\n' | tmp/main --palette-only
+
+- **The right answer** ends with `trim = #c90`, and exits with 0, as it does with U+200B there.
+  NOTES.md says "Invisible characters don't count in a name". It bars control characters from a name,
+  but not direction marks, which it counts separately under Rewriting.
+- **The program** says `line 1: error: expected a name`, of a line that looks fine, and exits with 1.
+  U+200F and U+061C do the same, as in a Hebrew name. With the mark after the second `gold` instead,
+  it says `line 2: error: expected a color`.
+
+No color comes out wrong. If the owner wants these marks refused, it's NOTES.md that's wrong.
+
+### What I tried
+- Every Unicode character in a comment, and at the start, middle and end of a name, plain and linked.
+  Every accepted name read back.
+- 16,665 pairs of spellings that differ in case or in how an accent is typed. All matched, apart from
+  Turkish `ı` and `I`, and `≠` typed as `=` with a stroke. Full-width `＃c83` and `rgb（…）` are refused.
+- All 5,461 sequences of up to six swatches, LFs, CRs and U+2028s. No line was lost or added.
+- 60,000 swatches with mixes of mixes, extreme alphas and six-place shares, against test/model.py.
+  The colors were the same in each notation, after `--link --names`, and with the lines shuffled and
+  each mix's parts swapped. Their blends over a background matched too.
+- Each standard stream stalled for 35 s, and non-blocking. A named pipe, a terminal, a file size limit,
+  signals while reading and writing, a file name that isn't UTF-8, and odd or repeated options.
+  Nothing was lost with an exit code of 0.
+- The words for all 149 of CSS's colors, and the report's columns with Japanese names and emoji.
+- Awkward large palettes: one huge group among 50,000 pairs, 200,000 mixes in tangled cycles, five
+  million blank lines, and a name with 100,000 accents. Each took under 2 s. The slowest case was
+  60,000 colors one level from white with `--to hsl`, at 42 s, which no real palette is likely to have.
+
+### For the owner to decide
+These are besides the six above, and the worst is first.
+1. **A gray that's one level off gives its whole hue to a mix.** `mix(#808080, red)` is the dull red
+   `#bf4040`, but `mix(#808180, red)` is the yellow `#c0c040`. `mix(snow, blue)` is the bright magenta
+   `#ff7dff`, where `white` gives `#9f9fdf`. Grays and whites that are picked from a picture are seldom
+   exact, and there's no warning. Should a color that close to gray count as gray?
+2. **Numbers from 0 to 1 silently give near black.** Many art tools show colors that way.
+   `rgb(0.8, 0.53, 0.2)` is rewritten as `#010100`, and `hsl(30, 0.6, 0.5)` as `#010101`, and the
+   artist's numbers are gone. The first is what CSS does. Should these get a warning?
+3. **Some decimal commas still pass.** `rgb(20,5, 136, 0)`, meant as a red of 20.5, is the fully
+   transparent `#14058800`. CSS reads it that way too. `hsl(30,5 60%)`, which lacks a number and isn't
+   CSS, is `#9e9994`. Should uneven separators be reported?
+4. **Two characters that often show as nothing still count in a name.** With U+2800 (a Braille blank)
+   or U+FFFC (left by a pasted picture) after the name in `gold = #c90`, `trim = gold` is CSS's
+   `#ffd700`. So it is with `lightblue` beside `light blue = #123`. Both widen the first review's case 2.
