@@ -642,3 +642,32 @@ test "--names never writes a name that the palette defines" with scenarios {
 test "the help shows --names" with scenarios {
   with_tool(() => { expect run_command("--help").stdout.contains("\n  --names ") })
 }
+
+test "a nearly gray part gives no hue to a mix" with scenarios {
+  input = """
+    a = mix(#808180, red)
+    b = mix(snow, blue)
+    c = mix(blue, #858080 25%)
+    d = mix(blue, #868080 25%)
+    e = mix(#858080, #808580)
+    f = mix(snow, white)
+    g = mix(snow 100%, blue)
+    h = mix(#80818080, red)
+    """
+
+  expected = """
+    a = #c04040
+    b = #7d7dff
+    c = #2121e0
+    d = #8021e0
+    e = #858580
+    f = #fefdfd
+    g = #fffafa
+    h = #d52b2bc0
+
+    """
+
+  with_tool(() => {
+    expect run_command("--palette-only", input: input) == CommandResult { stdout: expected }
+  })
+}
