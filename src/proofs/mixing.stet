@@ -31,6 +31,36 @@ pub proof fn a_mix_adds_no_tint(
   hsl.channels_follow_hue(mixed, mix(first, second, share).alpha, more, less)
 }
 
+spec fn looks_gray(color: Color) -> Bool {
+  every more: Primary, less: Primary { lead(color, more, less) <= 5 }
+}
+
+// Unless it's all of the mix, a nearly gray color leaves the other's hue exactly as it is,
+// whichever comes first. So even after rounding, no channel overtakes another, and equal ones stay
+// equal.
+pub proof fn a_near_gray_shifts_no_hue(
+  gray: Color,
+  color: Color,
+  share: Share,
+  more: Primary,
+  less: Primary,
+) {
+  require looks_gray(gray), not looks_gray(color), share > 0
+
+  spec rest = whole_mix - share
+  claim mix_hsl(gray, color, share).hue == Hsl.from_color(color).hue
+  claim mix_hsl(color, gray, rest).hue == Hsl.from_color(color).hue
+  claim if lead(color, more, less) >= 0 {
+    lead(mix(gray, color, share), more, less) >= 0 and lead(mix(color, gray, rest), more, less) >= 0
+  }
+
+  hsl.hue_ranks_channels(color, more, less)
+  if lead(color, more, less) >= 0 {
+    hsl.channels_follow_hue(mix_hsl(gray, color, share), mix(gray, color, share).alpha, more, less)
+    hsl.channels_follow_hue(mix_hsl(color, gray, rest), mix(color, gray, rest).alpha, more, less)
+  }
+}
+
 spec fn hue_lead(angle: Int, turn: Int, more: Primary, less: Primary) -> Int {
   css_slope(angle, turn, less) - css_slope(angle, turn, more)
 }
