@@ -20,6 +20,8 @@
 10. With `--near N`, every color within N of a different, earlier color is listed, and no other is.
 11. No line of the rewritten palette is longer with `--names` than without it.
 12. `--names` changes only the rewritten palette, and no answer changes without it.
+13. A nearly gray color, mixed with a color that isn't, never shifts that color's hue, apart from
+    rounding to eight bits or a share of 100%.
 
 ## Other rules
 ### Reading
@@ -44,7 +46,7 @@
   `mix(hsl(184 20% 50%), hsl(3 20% 50%))` is yellow-green, where the typed hues would give violet.
 - Exactly opposite hues mix the way that doesn't cross 0°, whichever is written first, so red and
   cyan give yellow-green.
-- Black and white are grays. A gray's saturation of 0 does count in a mix.
+- Black and white are grays. A gray's or a nearly gray color's saturation does count in a mix.
 - In a mix, opacity weighs saturation and lightness but not hue, as in CSS.
 
 ### Rewriting

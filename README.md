@@ -78,6 +78,10 @@ several words, its case doesn't matter, and it can be used before the line that 
 
 Colors mix in HSL. To mix a mix, give it a name.
 
+A color is *nearly gray* if its red, green and blue are all within 5 levels of each other. When just
+one part of a mix is, it contributes no hue, unless its share is 100%. So `mix(snow, blue)` is a light
+blue. Ivory's channels are 15 levels apart, so it still has a hue, and turns a mix toward yellow.
+
 ## Cleaning up a palette
 A plain rewrite flattens every name and mix. With `--link` they stay, so you can still change one
 swatch and have the rest follow. Where several lines spell out the same color, the first that has a
@@ -131,13 +135,13 @@ The rules are:
   Converting from HSL, with numbers kept to six decimal places, gives each channel the nearest level
   to CSS's formula. A half rounds up.
 - **Mixing.** A mix's hue lies on the shorter way between its two colors, and divides it by the
-  shares. That goes by their eight-bit channels, whose hues may differ from those you typed. Mixed
-  with a gray, a color keeps its hue. Saturation, lightness and alpha are weighted means. The result
-  is rounded once, at the end, and mixing never panics. The way between opposite hues is only
-  tested.
+  shares. That goes by their eight-bit channels, whose hues may differ from those you typed. But mixed
+  with a gray, a color keeps its hue. One that isn't nearly gray also keeps it against one that is,
+  at any share above 0%. Saturation, lightness and alpha are weighted means. The result is rounded
+  once, at the end, and mixing never panics. The way between opposite hues is only tested.
 - **A mix adds no tint.** If one color has more red than green, and the other has at least as much
   red as green, the mix has at least as much red as green. The same goes for any two channels.
-  Mixing with a gray keeps two equal channels equal.
+  Where a color keeps its hue, as above, two equal channels stay equal.
 - **Clamping.** A channel, percentage, alpha or share is clamped exactly when it's out of range as
   written, however many digits it has. No color is printed until each clamp, in the palette or the
   background, has had a warning. That each number is given the right range, and that a repeated

@@ -13,6 +13,11 @@ pub fn Color.is_opaque(self) -> Bool { @alpha == opaque }
 // Black and white count as grays.
 pub fn Color.is_gray(self) -> Bool { @red == @green and @green == @blue }
 
+// A gray or a white that's picked from a picture is seldom exact.
+pub fn Color.is_nearly_gray(self) -> Bool {
+  max(@red, max(@green, @blue)) - min(@red, min(@green, @blue)) <= 5
+}
+
 // The largest difference in any of the four channels.
 pub fn Color.distance(self, other: Color) -> Int {
   spec channels = [

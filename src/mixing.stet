@@ -1,4 +1,4 @@
-// Mixes two colors in HSL, as CSS's color-mix(in hsl, …) does.
+// Mixes two colors in HSL, as CSS's color-mix(in hsl, …) does, apart from nearly gray ones.
 part proofs/mixing
 
 import ./color { Color }
@@ -29,8 +29,12 @@ fn mix_hsl(first: Color, second: Color, share: Share) -> Hsl {
   // Gray contributes no hue.
   claim if first.is_gray() { result.hue == Hsl.from_color(second).hue }
   claim if second.is_gray() { result.hue == Hsl.from_color(first).hue }
+
+  // Other hues are mixed, except where `a_near_gray_shifts_no_hue` applies.
   claim if Hsl.from_color(first).hue is some(from) and Hsl.from_color(second).hue is some(to) {
     result.hue == mix_hues(from, to, share)
+      or (looks_gray(first) and not looks_gray(second) and share > 0)
+      or (looks_gray(second) and not looks_gray(first) and share < whole_mix)
   }
 
   // Saturation and lightness are means, weighted by share and opacity.
@@ -42,6 +46,8 @@ fn mix_hsl(first: Color, second: Color, share: Share) -> Hsl {
 
   (a, b) = (Hsl.from_color(first), Hsl.from_color(second))
   hue: Fraction? = match (a.hue, b.hue) {
+    _ if gives_up_hue(first, second, other_share: share) => b.hue
+    _ if gives_up_hue(second, first, other_share: whole_mix - share) => a.hue
     (some(from), some(to)) => mix_hues(from, to, share)
     else => a.hue else b.hue
   }
@@ -53,6 +59,11 @@ fn mix_hsl(first: Color, second: Color, share: Share) -> Hsl {
     saturation: interpolate(a.saturation, b.saturation, weight),
     lightness: interpolate(a.lightness, b.lightness, weight),
   }
+}
+
+// A nearly gray part's hue is mostly chance, so it mustn't turn a real one.
+fn gives_up_hue(part: Color, other: Color, other_share: Share) -> Bool {
+  part.is_nearly_gray() and not other.is_nearly_gray() and other_share > 0
 }
 
 // A translucent color counts for less. If nothing in the mix is visible, the shares alone decide.

@@ -33,6 +33,11 @@ def mix(first, second, share):
         return a + (b - a) * share
 
     (h1, s1, l1, a1), (h2, s2, l2, a2) = to_hsla(first), to_hsla(second)
+    nearly_gray = [max(color[:3]) - min(color[:3]) <= 5 for color in (first, second)]
+    if nearly_gray == [True, False] and share != 0:
+        h1 = None
+    if nearly_gray == [False, True] and share != 1:
+        h2 = None
     if h1 is None or h2 is None:
         hue = h1 or h2 or 0
     else:

@@ -25,8 +25,10 @@ def random_hue():
 
 def random_literal():
     alpha = rng.choice(("", "", f" / {number(1)}", f" / {number(100)}%"))
+    gray = rng.choice((0, 248, rng.randrange(248)))
     return rng.choice((
         "#" + "".join(rng.choices("08cF", k=rng.choice((3, 4, 6, 8)))),
+        f"rgb({' '.join(str(gray + rng.randrange(8)) for _ in range(3))}{alpha})",
         f"rgb({number(255)} {number(100)}% {number(255)}{alpha})",
         f"hsl({random_hue()} {number(100)}% {number(100)}%{alpha})",
     ))
