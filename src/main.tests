@@ -671,3 +671,59 @@ test "a nearly gray part gives no hue to a mix" with scenarios {
     expect run_command("--palette-only", input: input) == CommandResult { stdout: expected }
   })
 }
+
+test "a name that just misses a swatch is an error, and not CSS's color" with scenarios {
+  with_tool(() => {
+    for (swatch, used) in [
+      (`"gold"`, "gold"),
+      ("- gold", "GOLD"),
+      ("Light Blue", "lightblue"),
+      ("İndigo", "indigo"),
+      ("gold\u{2800}", "gold"),
+      ("gold\u{fffc}", "gold"),
+    ] {
+      message = "\"{used}\" is CSS's name, but may mean \"{swatch}\" on line 1"
+      for value in [used, "mix({used}, white)"] {
+        expect run_command("--palette-only", input: "{swatch} = #123\ntrim = {value}\n")
+          == CommandResult { exit_code: 1, stderr: "swatch: line 2: error: {message}\n" }
+      }
+
+      expect run_command("--over {used}", input: "{swatch} = #c90\nhaze = #ffffff80\n")
+        == CommandResult { exit_code: 2, stderr: "swatch: --over: error: {message}\n" }
+    }
+  })
+}
+
+test "--names never writes a name that's alike to a swatch's" with scenarios {
+  input = """
+    sky blue = skyblue
+    light blue = #123
+    pale = #add8e6
+    - aqua: #124
+    ice = #0ff
+    gold2 = #c90
+    trim = gold
+    navy = #001
+    "navy" = #002
+    hull = navy
+    """
+
+  expected = """
+    sky blue = rgb(135 206 235)
+    light blue = rgb(17 34 51)
+    pale = rgb(173 216 230)
+    - aqua: rgb(17 34 68)
+    ice = cyan
+    gold2 = rgb(204 153 0)
+    trim = gold
+    navy = rgb(0 0 17)
+    "navy" = rgb(0 0 34)
+    hull = rgb(0 0 17)
+
+    """
+
+  with_tool(() => {
+    outcome = run_command("--names --to rgb --palette-only", input: input)
+    expect outcome == CommandResult { stdout: expected }
+  })
+}
