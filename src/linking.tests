@@ -143,3 +143,51 @@ test "a space protects a name's byte-order mark, only where losing it would chan
   expect linked("#123\n{mark}a = #123") == "{mark}a\n{mark}a = #123\n"
   expect linked("{mark}a = #123") == "a = #123\n"
 }
+
+// Each name that a swatch may have, with the one of CSS's that it's alike to.
+const spellings: List<(Text, Text)> = [
+  ("skyblue", "skyblue"),
+  ("Sky Blue", "skyblue"),
+  ("- skÿ_blue", "skyblue"),
+  ("\"red\"", "red"),
+  ("red2", ""),
+  ("redж", ""),
+  ("", ""),
+]
+
+// Each value, with the name in it.
+const values_to_try: List<(Text, Text)> = [
+  ("#87ceeb", ""),
+  ("SkyBlue", "skyblue"),
+  ("mix(#f00, skyblue)", "skyblue"),
+  ("mix(red, #87ceeb)", "red"),
+]
+
+test "a palette is refused just where a name may mean another line, and any rewrite reads back" {
+  lines = List.filled_by(3, _ => (spellings[each(0..7)], values_to_try[each(0..4)]))
+  names = lines.map(line => line.0.0).filter(name => not name.is_empty())
+  if Set.of(names).size < names.size { return }
+
+  var text = "", is_wrong = false
+  for at, ((name, _), (value, used)) in lines {
+    text.add(if name.is_empty() { "{value}\n" } else { "{name} = {value}\n" })
+    if used.is_empty() { continue }
+
+    // A swatch can't be made from itself.
+    if name == used { is_wrong = true }
+    for other_at, ((_, alike), _) in lines {
+      if other_at != at and alike == used and not names.has(used) { is_wrong = true }
+    }
+  }
+
+  var remarks = List<Remark>()
+  found = Palette.parse(text, edit remarks)
+  expect (found is none) == is_wrong
+
+  before = found else return
+  expect reads_back(
+    rewriting.rewrite(before, Style { notation: :rgb, prefers_names: true }),
+    before,
+  )
+  expect_linking_is_safe(text, :rgb)
+}

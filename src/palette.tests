@@ -102,3 +102,24 @@ test "names that differ only in their kind of space are the same name" {
 test "a comment ends at a line separator" {
   expect outcome("// walls\u{2028}tan = #123\ntan") == ["123", "123"]
 }
+
+test "no sign, space or accent in a swatch's name lets CSS's color take its place" {
+  strays = chars_where(symbol => {
+    unicode.is_punctuation_or_symbol(symbol)
+      or symbol is '\u{300}'..='\u{33f}'
+      or unicode.category(symbol) is :space_separator
+  })
+
+  for stray in strays { expect colors_in("ta{stray}n = #123\ntan") is none }
+}
+
+test "no accented letter in a swatch's name lets CSS's color take its place" {
+  for letter in chars_where(symbol => symbol > '\u{7f}' and unicode.is_letter(symbol)) {
+    plain = Char(unicode.nfd("{letter}").bytes[0].lower_ascii())
+    for name in ["black", "darkviolet", "fuchsia", "azure", "navajowhite", "magenta", "pink"] {
+      if name.contains("{plain}") {
+        expect colors_in("{name.replace("{plain}", "{letter}")} = #123\n{name}") is none
+      }
+    }
+  }
+}
