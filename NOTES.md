@@ -1,9 +1,7 @@
 # Notes
 
 ## Open questions
-- Should `--names` write a name that the palette defines, if that swatch has the very color? Given
-  `gold = #ffd700` and `lamp = #ffd700`, `lamp = gold` would read back, but it would mean the swatch
-  and not CSS's color, and would follow a later edit to it. For now, `lamp` stays `#ffd700`.
+None.
 
 ## Rules that must always hold
 1. A rewritten color reads back to the same red, green, blue and alpha.
@@ -22,6 +20,7 @@
 12. `--names` changes only the rewritten palette, and no answer changes without it.
 13. A nearly gray color, mixed with a color that isn't, never shifts that color's hue, apart from
     rounding to eight bits or a share of 100%.
+14. Every rewritten palette, with any options, reads back to the same names and colors, with no error.
 
 ## Other rules
 ### Reading
@@ -37,6 +36,9 @@
 - Invisible characters don't count in a name, and any run of spaces, of any kind, is one space.
   A name needs more than those, so a line with only a no-break space is an error.
 - A palette's own name hides CSS's everywhere, so `red = red` is an error.
+- In deciding whether names are alike, a letter counts as the plain ones that a search would find it
+  by, so `ø`, `ı`, `æ` and a full-width `ｇ` are `o`, `i`, `ae` and `g`. A digit is 0 to 9 in any script,
+  so `gold²` is alike to `gold`. If several swatches are alike to a name, the error names the first.
 - A palette is UTF-8. A line may end with LF, CR LF, CR, a vertical tab, U+0085, U+2028 or U+2029.
 
 ### Mixing
@@ -75,10 +77,10 @@
 ### With `--names`
 - A color is written as CSS's name, in lower case, if all four channels match and the name has fewer
   characters than the notation. On a tie the notation stays. `transparent` is only `#0000`.
-- A name that the palette defines, on any line and in any spelling, isn't CSS's there, and is never
-  used. So `gold = #ffd700` stays, and so does `#f00` in a palette that has `Red = #c00`.
-- Of two names for one color, the first in the alphabet is used, or the second if the palette
-  defines the first.
+- A name that's alike to a swatch's, on any line, is never used, even if that swatch has the very
+  color. So beside `gold = #ffd700`, `lamp = #ffd700` stays, and `sky blue = skyblue` gets a literal.
+- Of two names for one color, the first in the alphabet is used, or the second if the first is alike
+  to a swatch's.
 - With `--link`, it applies wherever a literal would be written, including a mix's part. Keepers are
   chosen from the lines as they were typed. One that becomes a name is no keeper in a later run.
 

@@ -82,6 +82,12 @@ A color is *nearly gray* if its red, green and blue are all within 5 levels of e
 one part of a mix is, it contributes no hue, unless its share is 100%. So `mix(snow, blue)` is a light
 blue. Ivory's channels are 15 levels apart, so it still has a hue, and turns a mix toward yellow.
 
+Two names are *alike* if they match once case, accents and everything but letters and digits are
+ignored. Using one of CSS's names is an error if a swatch on another line has a name that's alike, as
+with `lightblue` beside `light blue = #123`. That goes for a mix's parts and the background too.
+`sky blue = skyblue` is fine, and so is any name that the palette defines. Other misspellings aren't
+caught: beside `golde = #c90` or `gold2 = #c90`, `gold` is CSS's.
+
 ## Cleaning up a palette
 A plain rewrite flattens every name and mix. With `--link` they stay, so you can still change one
 swatch and have the rest follow. Where several lines spell out the same color, the first that has a
@@ -118,6 +124,7 @@ All four channels have to match, and on a tie the notation stays. The rest of th
 With `--link` too, it applies wherever a literal would be written, so `mix(#000080, #fff 25%)`
 becomes `mix(navy, #fff 25%)`. A name that your palette defines means your swatch, so `--names` never
 uses it: `gold = #ffd700` stays as it is, and so does `#f00` if you have a swatch named `red`.
+The same goes for a name that's alike to any swatch's.
 
 ## What's proved and what's tested
 **Proved.** These rules hold for any palette, unless the program stops with a panic. They share two

@@ -1,5 +1,6 @@
 // What a swatch is set to: a color, a name, or a mix of two of those.
 import scan { Scanner }
+import text_search
 import unicode
 import ./clamping { Amount, Clamp }
 import ./color { Color }
@@ -113,6 +114,14 @@ fn eat_name(edit input: Scanner) -> Name? {
 fn key_of(name: Str) -> Text {
   visible = unicode.split_where(name, symbol => unicode.is_default_ignorable(symbol)).join("")
   unicode.name_key(unicode.words(visible).join(" "))
+}
+
+// Two names are alike if this is the same for their keys. Each of CSS's names is its own likeness.
+pub fn likeness(key: Str) -> Text {
+  folded = text_search.fold(key)
+  unicode
+    .split_where(folded, symbol => not (unicode.is_letter(symbol) or unicode.is_digit(symbol)))
+    .join("")
 }
 
 fn is_name_char(symbol: Char) -> Bool {

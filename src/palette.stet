@@ -6,7 +6,7 @@ import unicode
 import ./clamping { Amount, Clamp }
 import ./color { Color }
 import ./css
-import ./expression { Expression, Name, Operand }
+import ./expression { Expression, Name, Operand, likeness }
 import ./line { Line }
 import ./mixing
 
@@ -18,12 +18,16 @@ pub type Palette {
   pub readonly lines: List<Line>,
   pub readonly swatches: List<Swatch>,
   positions: Map<Text, Int>,  // This finds a swatch by its name's key.
+  lookalikes: Lookalikes,
 }
   // No two swatches share a line.
   claim every at, swatch in @swatches {
     1 <= swatch.line_number <= @lines.size
       and every earlier in @swatches[..at] { earlier.line_number < swatch.line_number }
   }
+
+// For each of CSS's names, the positions of the swatches whose names are alike to it.
+type Lookalikes = Map<Text, List<Int>>
 
 pub type Finding = clamped(Clamp) | mistake(Text)
 pub data Remark { line_number: Int, finding: Finding }
@@ -91,6 +95,8 @@ pub fn Palette.parse(text: Str, edit remarks: List<Remark>) -> Palette? {
     entries.push(entry)
   }
 
+  lookalikes = find_lookalikes(positions)
+  remarks.append(near_misses(entries, positions, lookalikes))
   resolved = resolve(entries, positions, edit remarks)
   remarks.sort_by(remark => remark.line_number)
   if remarks.any(remark => remark.finding is :mistake(_)) { return none }
@@ -103,7 +109,7 @@ pub fn Palette.parse(text: Str, edit remarks: List<Remark>) -> Palette? {
 
   prove resolved == swatches.map(swatch => some(swatch.color))
   prove finds_every_name(positions, entries, lines)
-  Palette { lines, swatches, positions }
+  Palette { lines, swatches, positions, lookalikes }
 }
 
 // Works out a color that's given outside the palette, and may use its names.
@@ -112,10 +118,18 @@ pub fn Palette.evaluate(self, text: Str, edit clamps: List<Clamp>) -> Color {
 
   claim every Amount.within(_, _, recorded) returned _ { recorded.is_prefix_of(clamps) }
   claim if succeeds { @color_said_by(text) == result }
-  claim if fails { @color_said_by(text) is none }
+  claim if fails {
+    @color_said_by(text) is none or @has_near_miss(text, own: none)
+  }
 
   parsed = expression.parse(text, edit clamps) catch e { fail BadColor { message: e.message } }
   if unknown_names(parsed, @positions).first() is some(message) { fail BadColor { message } }
+  for name in parsed.names() {
+    if missed_swatch(name, @positions, @lookalikes, own: none) is some(at) {
+      missed = @swatches[at]
+      fail BadColor { message: near_miss_message(name, missed.label(), missed.line_number) }
+    }
+  }
 
   prove expression_in(text) == parsed
   prove every name: Name {
@@ -147,7 +161,7 @@ pub fn Palette.spelling(self, name: Name) -> Text {
   if @positions.get(name.key) is some(at) { @swatches[at].label() } else { name.key }
 }
 
-// Returns the first of CSS's names for this color that no swatch hides.
+// Returns the first of CSS's names for this color that isn't alike to a swatch's.
 pub fn Palette.css_name(self, color: Color) -> Text? {
   claim if result is some(text) { @color_said_by(text) == color }
 
@@ -162,6 +176,7 @@ pub fn Palette.css_name(self, color: Color) -> Text? {
 fn Palette.reads_as_css_name(self, text: Str, color: Color) -> Bool {
   expression_in(text) is some(:single(:name(name)))
     and not @positions.has(name.key)
+    and not @lookalikes.has(name.key)
     and css_color(name) == color
 }
 
@@ -254,6 +269,45 @@ fn unknown_names(parsed: Expression, positions: Map<Text, Int>) -> List<Text> {
   unknown.map(name => "no swatch is named \"{name.text}\"")
 }
 
+fn find_lookalikes(positions: Map<Text, Int>) -> Lookalikes {
+  var lookalikes = Lookalikes()
+  for key, at in positions {
+    alike = likeness(key)
+    if css.color_named(alike) is not none { lookalikes.get_or_insert(alike, []).push(at) }
+  }
+
+  lookalikes
+}
+
+// If a name would get CSS's color, returns the first swatch that it may have been meant for. The
+// swatch that uses it, at `own`, doesn't count, so that `sky blue = skyblue` is fine.
+fn missed_swatch(name: Name, positions: Map<Text, Int>, lookalikes: Lookalikes, own: Int?) -> Int? {
+  alike = try lookalikes.get(name.key)
+  if positions.has(name.key) { return none }
+  alike.first_where(at => at != own)
+}
+
+fn near_misses(
+  entries: [Entry],
+  positions: Map<Text, Int>,
+  lookalikes: Lookalikes,
+) -> List<Remark> {
+  var remarks = List<Remark>()
+  for own, entry in entries {
+    for name in entry.references() {
+      missed = entries[missed_swatch(name, positions, lookalikes, own) else continue]
+      missed_name = missed.name else panic("a lookalike was found by its name")
+      remarks.push(entry.mistake(near_miss_message(name, missed_name.text, missed.line_number)))
+    }
+  }
+
+  remarks
+}
+
+fn near_miss_message(used: Name, swatch_name: Str, line_number: Int) -> Text {
+  "\"{used.text}\" is CSS's name, but may mean \"{swatch_name}\" on line {line_number}"
+}
+
 fn css_color(name: Name) -> Color? { css.color_named(name.key) }
 
 // Whether there's a remark for each clamp that has been recorded so far, at any depth.
@@ -287,6 +341,18 @@ spec fn Palette.has_as_written(self, at: Int, line: Line) -> Bool {
 
 pub spec fn Palette.color_said_by(self, text: Str) -> Color? {
   meaning(try expression_in(text), @positions, @swatches.map(swatch => some(swatch.color)))
+}
+
+// Whether the text uses one of CSS's names that's alike to a swatch's, other than the one at `own`.
+spec fn Palette.has_near_miss(self, text: Str, own: Int?) -> Bool {
+  expression_in(text) is some(parsed)
+    and any name in parsed.names() { is_near_miss(name, @positions, own) }
+}
+
+spec fn is_near_miss(name: Name, positions: Map<Text, Int>, own: Int?) -> Bool {
+  css_color(name) is not none
+    and not positions.has(name.key)
+    and any key, at in positions { at != own and likeness(key) == name.key }
 }
 
 spec fn meaning(parsed: Expression, positions: Map<Text, Int>, known: [Color?]) -> Color? {

@@ -114,8 +114,11 @@ test "no sign, space or accent in a swatch's name lets CSS's color take its plac
 }
 
 test "no accented letter in a swatch's name lets CSS's color take its place" {
-  for letter in chars_where(symbol => symbol > '\u{7f}' and unicode.is_letter(symbol)) {
-    plain = Char(unicode.nfd("{letter}").bytes[0].lower_ascii())
+  for letter in chars_where(symbol => unicode.is_letter(symbol)) {
+    parts = unicode.nfd("{letter}").char_list()
+    if parts.size == 1 { continue }
+
+    plain = parts[0].lower_ascii()
     for name in ["black", "darkviolet", "fuchsia", "azure", "navajowhite", "magenta", "pink"] {
       if name.contains("{plain}") {
         expect colors_in("{name.replace("{plain}", "{letter}")} = #123\n{name}") is none

@@ -43,3 +43,16 @@ awk 'BEGIN { for (i = 0; i < 100000; i++) printf "a%d = #ffd700\nb%d = #000080\n
 echo 'navy = #124' >> named
 timeout 30 "$PROGRAM" named --names --palette-only > out
 sed 's/#ffd700/gold/' named | cmp - out
+
+# 100,000 swatches are alike to gold, and as many lines use it.
+awk 'BEGIN {
+  for (i = 0; i < 100000; i++) {
+    name = "gold!"
+    for (n = i; n > 0; n = int(n / 2)) name = name (n % 2 ? "-" : "_")
+    print name " = #c90\ngold"
+  }
+}' > alike
+code=0
+timeout 30 "$PROGRAM" alike 2> err || code=$?
+[ "$code" = 1 ]
+[ "$(grep -c 'may mean "gold!" on line 1$' err)" = 100000 ]

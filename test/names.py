@@ -46,19 +46,25 @@ def literal(color):
     return "#" + bytes(color).hex()
 
 
+def random_spelling(name):
+    """Returns the name itself, or one that's alike."""
+    return rng.choice((name.title(), name.title(), f'"{name}"', f"- {name}", f"{name[0]}\u0301 {name[1:]}"))
+
+
 def random_palette(defined):
     """Has each named color in each form, near misses, and a swatch for each name in `defined`."""
+    spellings = {name: random_spelling(name) for name in defined}
     values = []
     for name, color in COLORS.items():
         miss = list(color)
         miss[rng.randrange(4)] ^= 1
         other = literal(rng.choice(list(COLORS.values())))
-        values += [literal(color), literal(color), literal(miss), name.upper()]
+        values += [literal(color), literal(color), literal(miss), spellings.get(name, name).upper()]
         values += [f"mix({literal(color)}, {other} {rng.choice((0, 25, 50, 100))}%)"]
     lines = [rng.choice((f"coat {at} = ", "")) + value for at, value in enumerate(values)]
     for name in defined:
         color = rng.choice((COLORS[name], rng.choice(list(COLORS.values()))))
-        lines.append(f"{name.title()} = {literal(color)}")
+        lines.append(f"{spellings[name]} = {literal(color)}")
     rng.shuffle(lines)
     return "\n".join(lines + ["rgb(300 0 0)"])
 
