@@ -727,3 +727,34 @@ test "--names never writes a name that's alike to a swatch's" with scenarios {
     expect outcome == CommandResult { stdout: expected }
   })
 }
+
+test "numbers from 0 to 1 are an error, and aren't rewritten as black" with scenarios {
+  message = "error: numbers from 0 to 1 would be nearly black, so write percentages, as 80% for 0.8"
+  with_tool(() => {
+    for color in ["rgb(0.8, 0.53, 0.2)", "hsl(30, 0.6, 0.5)", "mix(red, rgb(1 .5 0))"] {
+      expect run_command("--palette-only", input: "ochre = {color}\n")
+        == CommandResult { exit_code: 1, stderr: "swatch: line 1: {message}\n" }
+    }
+
+    expect run_command("canyon --over rgb(1.0,1,1)")
+      == CommandResult { exit_code: 2, stderr: "swatch: --over: {message}\n" }
+  })
+}
+
+test "other small numbers are read as they're written" with scenarios {
+  input = """
+    rgb(1 0 0)
+    rgb(.8% .5% .2%)
+    rgb(20.5 .5 0)
+    hsl(30 60 50)
+    hsl(99 9% .2%)
+    rgba(0, 0, 1, 0.5)
+    hsl(30.5 0 1)
+    hsl(30 .5 50)
+    """
+
+  expected = "#010000\n#020101\n#150100\n#cc8033\n#000100\n#00000180\n#030303\n#80807f\n"
+  with_tool(() => {
+    expect run_command("--palette-only", input: input) == CommandResult { stdout: expected }
+  })
+}
