@@ -74,3 +74,25 @@ test "a color with a decimal comma in any of its numbers is refused" {
   expect not is_refused(text)
   expect is_refused(text.replace(".", ",")) == text.has('.')
 }
+
+table Written   | typed: Str   | is_0_to_1: Bool {
+  zero          | "0"          | true
+  whole_one     | "+01"        | true
+  half          | ".5"         | true
+  minus_zero    | "-0.0"       | true
+  bare_point    | "1."         | true
+  just_below_1  | ".99999999"  | true
+  just_above_1  | "1.00000001" | false
+  just_below_0  | "-.00000001" | false
+  two           | "2"          | false
+  half_percent  | ".5%"        | false
+  whole_percent | "1%"         | false
+}
+
+test "a color is refused exactly if its amounts may be on a scale from 0 to 1" {
+  (opening, count) = each(("rgb(", 3), ("RGBA( ", 3), ("hsl(1 ", 2), ("hsla(30.5deg, ", 2))
+  amounts = List.filled_by(count, _ => each(Written.all))
+  numbers = amounts.map(amount => amount.typed).join(each(" ", ", "))
+  expect is_refused("{opening}{numbers}{each("", " / .5", " / 50%")})")
+    == (amounts.all(amount => amount.is_0_to_1) and numbers.has('.'))
+}
