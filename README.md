@@ -76,6 +76,11 @@ several words, its case doesn't matter, and it can be used before the line that 
 | A name | `ochre`, or one of CSS's, such as `white` |
 | A mix of two of those | `mix(ochre, clay)`, `mix(ochre 75%, #124)`, `mix(ochre 75%, white 25%)` |
 
+Some tools give amounts from 0 to 1, as in `rgb(0.8, 0.53, 0.2)` or `hsl(30, 0.6, 0.5)`. Write those as
+percentages. A color is refused if its red, green and blue, or its saturation and lightness, are all
+plain numbers from 0 to 1, and at least one has a decimal point. `rgb(1 0 0)` has none, so it's
+accepted, and is nearly black.
+
 Colors mix in HSL. To mix a mix, give it a name.
 
 A color is *nearly gray* if its red, green and blue are all within 5 levels of each other. When just

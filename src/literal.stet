@@ -43,23 +43,45 @@ pub fn eat(edit input: Scanner, edit clamps: List<Clamp>) -> Color? {
 
 fn read_rgb(edit input: Scanner, edit clamps: List<Clamp>) -> Color {
   allows_comma = allows_comma_before_alpha(input, first_amount: 0)
+  written_red = peek_word(input)
   red = read_amount(edit input, "red", :byte, edit clamps).to_byte()
   _ = input.eat_token(",")
+  written_green = peek_word(input)
   green = read_amount(edit input, "green", :byte, edit clamps).to_byte()
   _ = input.eat_token(",")
+  written_blue = peek_word(input)
   blue = read_amount(edit input, "blue", :byte, edit clamps).to_byte()
-  Color { red, green, blue, alpha: read_alpha_and_close(edit input, allows_comma, edit clamps) }
+  alpha = read_alpha_and_close(edit input, allows_comma, edit clamps)
+  refuse_proportions(input, [written_red, written_green, written_blue])
+  Color { red, green, blue, alpha }
 }
 
 fn read_hsl(edit input: Scanner, edit clamps: List<Clamp>) -> Color {
   allows_comma = allows_comma_before_alpha(input, first_amount: 1)
   hue = read_hue(edit input)
   _ = input.eat_token(",")
+  written_saturation = peek_word(input)
   saturation = read_amount(edit input, "saturation", :percent, edit clamps)
   _ = input.eat_token(",")
+  written_lightness = peek_word(input)
   lightness = read_amount(edit input, "lightness", :percent, edit clamps)
   alpha = read_alpha_and_close(edit input, allows_comma, edit clamps)
+  refuse_proportions(input, [written_saturation, written_lightness])
   Hsl { hue, saturation, lightness }.to_color(alpha)
+}
+
+// Many art tools give amounts from 0 to 1. With no point among them, they may be whole levels, as
+// in a rewrite's rgb(1 0 0).
+fn refuse_proportions(input: Scanner, amounts: [Str]) {
+  if amounts.any(written => written.has('.')) and amounts.all(is_from_0_to_1) {
+    fail input.error(
+      "numbers from 0 to 1 would be nearly black, so write percentages, as 80% for 0.8"
+    )
+  }
+}
+
+fn is_from_0_to_1(written: Str) -> Bool {
+  number.parse(written) is some(value) and 0 <= value <= number.one
 }
 
 // As in CSS, an alpha may follow a comma only if there's one between all four numbers, and the

@@ -37,12 +37,12 @@ test outcome {
 // Quarters are exact as floats, so the two readers see the same numbers.
 test "rgb() agrees with the standard library's reader, and reports its clamps" {
   quarters = each(-8..=1028)
-  text = "rgb({F64(quarters) / 4.0} 0 0)"
+  text = "rgb({F64(quarters) / 4.0} 0 2)"
   expected = colors.parse(text) else panic("this is valid CSS")
 
   var input = scan.new(text), clamps = List<Clamp>()
   found = eat(edit input, edit clamps)
-  expect found == Color(expected.red(), 0, 0)
+  expect found == Color(expected.red(), 0, 2)
   expect clamps.size == if 0 <= quarters <= 1020 { 0 } else { 1 }
 }
 

@@ -28,9 +28,16 @@ PART = rf"\s*({LITERAL}|{NAME})(?:(?:\s+|(?<=\)))({NUMBER}%))?\s*"
 NAMED = {"ochre": "#c83", "night sky": "#1248"}
 
 
+def is_from_0_to_1(literal):
+    if literal.startswith("#"):
+        return False
+    amounts = re.findall(AMOUNT, literal)[literal.startswith("hsl"):3]
+    return "." in "".join(amounts) and all("%" not in text and 0 <= F(text) <= 1 for text in amounts)
+
+
 def operand(text):
     text = NAMED.get(" ".join(text.split()), text)
-    return read(text) if re.fullmatch(LITERAL, text) else None
+    return read(text) if re.fullmatch(LITERAL, text) and not is_from_0_to_1(text) else None
 
 
 def meaning(line):
@@ -60,6 +67,8 @@ GOOD = (
     " = rgba(25, 136, 5.1, .5)",
     " = hsl(30deg 60% 50% / 25%)",
     " = HSLA(-30°, 60, 50, 1)",
+    " = rgb(1 0 1)",
+    " = hsl(30.5, 1, 1)",
     " = night sky",
     " = mix(ochre, night sky)",
     " = mix(ochre 75%, #124 25%)",
