@@ -758,3 +758,24 @@ test "other small numbers are read as they're written" with scenarios {
     expect run_command("--palette-only", input: input) == CommandResult { stdout: expected }
   })
 }
+
+test "direction marks don't count in a name, and are kept in names and comments" with scenarios {
+  input = """
+    gold\u{200e} = #c90
+    trim = gold\u{61c}
+    זהב\u{200f} = #CC8833  // קיר!\u{200f}
+    wall = זהב
+    """
+
+  expected = """
+    gold\u{200e} = #c90
+    trim = #c90
+    זהב\u{200f} = #c83  // קיר!\u{200f}
+    wall = #c83
+
+    """
+
+  with_tool(() => {
+    expect run_command("--palette-only", input: input) == CommandResult { stdout: expected }
+  })
+}
