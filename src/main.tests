@@ -779,3 +779,43 @@ test "direction marks don't count in a name, and are kept in names and comments"
     expect run_command("--palette-only", input: input) == CommandResult { stdout: expected }
   })
 }
+
+// Between them, these have a name in each section of the report, and in each kind of error.
+const marked_samples = [
+  "a b = #1238 // c\n#1238\nd: mix(a b 5%, red)\ne = #11223389",
+  "t an = #123\nT an = x\ntan",
+]
+
+test "a direction mark does just what a zero-width space does, wherever it is" with scenarios {
+  sample_text = marked_samples[each(0..2)]
+  options = each("--near 1", "--link --names --palette-only", "--over e\u{200b}x")
+  with_tool(() => {
+    for at in 0..=sample_text.size {
+      input = "{sample_text[..at]}\u{200b}{sample_text[at..]}"
+      spaced = run_command(options, input: input)
+      for mark in ["\u{200e}", "\u{200f}", "\u{61c}"] {
+        marked =
+          run_command(options.replace("\u{200b}", mark), input: input.replace("\u{200b}", mark))
+        expect marked == CommandResult {
+          exit_code: spaced.exit_code,
+          stdout: spaced.stdout.replace("\u{200b}", mark),
+          stderr: spaced.stderr.replace("\u{200b}", mark),
+        }
+      }
+    }
+  })
+}
+
+test "a direction override, embedding or isolate is never printed" with scenarios {
+  with_tool(() => {
+    for symbol in "\u{202a}\u{202b}\u{202c}\u{202d}\u{202e}\u{2066}\u{2067}\u{2068}\u{2069}".chars {
+      expect run_command("--palette-only", input: "#123 // \u{200f}{symbol}\u{200f}")
+        == CommandResult { stdout: "#123 // \u{200f}\u{fffd}\u{200f}\n" }
+
+      for input in ["a{symbol} = #123", "#\u{200f}{symbol}"] {
+        outcome = run_command("", input: input)
+        expect outcome.exit_code == 1 and not outcome.stderr.contains("{symbol}")
+      }
+    }
+  })
+}
