@@ -32,9 +32,12 @@ None.
 - A hue is an angle, so 400° is 40°, and is neither clamped nor reported.
 - An alpha may follow a comma only where CSS allows it: with commas throughout, and no mix of
   percentages and plain amounts before it. So a decimal comma, as in `hsl(30 60% 50,5%)`, is an error.
-- A name can't hold a control character or any of `# % = : , / ( )`, and can't be defined twice.
+- A name can't hold a control character, a direction override, embedding or isolate, or any of
+  `# % = : , / ( )`. It can't be defined twice.
 - Invisible characters don't count in a name, and any run of spaces, of any kind, is one space.
   A name needs more than those, so a line with only a no-break space is an error.
+- The direction marks U+200E, U+200F and U+061C are invisible characters, like U+200B. They're kept in
+  names and comments, and wherever the report or an error quotes them.
 - A palette's own name hides CSS's everywhere, so `red = red` is an error.
 - In deciding whether names are alike, a letter counts as the plain ones that a search would find it
   by, so `ø`, `ı`, `æ` and a full-width `ｇ` are `o`, `i`, `ae` and `g`. A digit is 0 to 9 in any script,
@@ -59,7 +62,8 @@ None.
 - Being shorter never changes a number's form. A hue is from 0 to 360, so it's `359.8` and not `-.2`,
   an alpha is `.004` and not `.4%`, and `rgb()` has whole levels.
 - A rewrite ends its lines with LF, drops a byte-order mark, writes a form feed as a space, and
-  replaces other control characters and direction marks in comments, apart from tabs.
+  replaces other control characters in comments, apart from tabs. It replaces direction overrides,
+  embeddings and isolates too.
 
 ### Linking
 - `--link` changes only the rewritten palette, and only what each line is set to.

@@ -6,6 +6,7 @@ import ./clamping { Amount, Clamp }
 import ./color { Color }
 import ./literal
 import ./mixing { Share, whole_mix }
+import ./printing
 
 // Two names are the same if their keys are.
 pub data Name { text: Text, key: Text }
@@ -125,7 +126,7 @@ pub fn likeness(key: Str) -> Text {
 }
 
 fn is_name_char(symbol: Char) -> Bool {
-  symbol is not '#' | '%' | '=' | ':' and not symbol.is_unsafe_to_print()
+  symbol is not '#' | '%' | '=' | ':' and not printing.is_unsafe(symbol)
 }
 
 pub fn Expression.names(self) -> List<Name> {

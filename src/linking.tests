@@ -71,7 +71,9 @@ fn expect_linking_is_safe(text: Str, notation: Notation = :hex) {
     remarks.clear()
     expect Palette.parse(once, edit remarks)?.swatches == before.swatches and remarks.is_empty()
     expect link(parsed(once), styles[at]) == once
-    expect once.chars.all(symbol => symbol is '\t' | '\n' or not symbol.is_unsafe_to_print())
+    expect once.chars.all(symbol => {
+      symbol is '\t' | '\n' | '\u{200e}' | '\u{200f}' | '\u{61c}' or not symbol.is_unsafe_to_print()
+    })
   }
 
   plain_lines = outputs[0].lines()
@@ -125,7 +127,7 @@ fn expect_safe_with_stray(stray: Str) {
 
 test "linking is safe with any ASCII character or an odd space anywhere" {
   codes = List.filled_by(128, code => Char(u8(code)))
-  for stray in codes + "\u{85}\u{a0}\u{200b}\u{2028}\u{202e}\u{3000}".char_list() {
+  for stray in codes + "\u{85}\u{a0}\u{61c}\u{200b}\u{200f}\u{2028}\u{202e}\u{3000}".char_list() {
     expect_safe_with_stray("{stray}")
   }
 }

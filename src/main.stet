@@ -9,6 +9,7 @@ import ./linking
 import ./near { Reach }
 import ./notation { Notation }
 import ./palette { Palette, Remark }
+import ./printing
 import ./report
 import ./rewriting
 import ./style { Style }
@@ -35,7 +36,11 @@ table Failure      | exit_code: u8 {
   lost_output      | 3
 }
 
-fn complain(message: Str) { Log.line("swatch: {system.unquoted_line(message)}") }
+// This doesn't use Log, which would escape a name's direction marks too.
+fn complain(message: Str) {
+  escaped = printing.replace_unsafe(message, symbol => "{system.unquoted_line("{symbol}")}")
+  _ = Stderr.write("swatch: {escaped}\n")
+}
 
 // Unlike a complaint, a warning leaves no trace in the exit code. So if it can't be written, the
 // tool stops, and doesn't print a color that was changed unannounced.

@@ -32,15 +32,21 @@ pub fn write(
 // A name that's wider than a terminal sticks out of its column, or it would pad every other row.
 const max_aligned_width = 80
 
+// This doesn't use unicode.format_table, which would drop a name's direction marks.
 fn section(title: Str, rows: [List<Text>]) -> Text {
   if rows.is_empty() { return "{title}\n  none\n" }
 
-  widths = rows.map(row => unicode.display_width(row[0]))
-  label_width = widths.filter(width => width <= max_aligned_width).max() else 0
+  // The last column isn't padded.
+  last = rows[0].size - 1
+  widths = List.filled_by(last, column => {
+    cell_widths = rows.map(row => unicode.display_width(row[column]))
+    cell_widths.filter(width => width <= max_aligned_width).max() else 0
+  })
 
   var text = "{title}\n"
-  for at, rest in unicode.format_table(rows.map(row => copy row[1..]), []).lines() {
-    text.add("  {unicode.pad_end(rows[at][0], label_width)}  {rest}\n")
+  for row in rows {
+    for column, width in widths { text.add("  {unicode.pad_end(row[column], width)}") }
+    text.add("  {row[last]}\n")
   }
 
   text

@@ -1,7 +1,7 @@
 // Writes a palette again with all of its colors in one style.
-import printf
 import ./line { Line }
 import ./palette { Palette }
+import ./printing
 import ./style { Style }
 
 pub fn rewrite(palette: Palette, style: Style) -> Text {
@@ -56,9 +56,11 @@ fn rewrite_line(line: Line, value: Str) -> Text {
   "{printable(line.lead)}{value}{printable(line.tail)}\n"
 }
 
-// Other people write a shared palette's comments, so those mustn't be able to control a terminal.
 // A form feed is read as a space, so any other stand-in for it would spoil its line.
 fn printable(text: Str) -> Text {
-  spaced = text.replace("\u{c}", " ")
-  spaced.split('\t').map(piece => printf.replace_control_chars(piece)).join("\t")
+  printing.replace_unsafe(text, symbol => match symbol {
+    '\t' => "\t"
+    '\u{c}' => " "
+    else => "\u{fffd}"
+  })
 }

@@ -104,7 +104,9 @@ fn expect_refused_or_kept(text: Str) {
   after = Palette.parse(new_text, edit remarks)
   expect after?.swatches == before.swatches and remarks.is_empty()
   expect after?.lines.size == before.lines.size
-  expect new_text.chars.all(symbol => symbol is '\t' | '\n' or not symbol.is_unsafe_to_print())
+  expect new_text.chars.all(symbol => {
+    symbol is '\t' | '\n' | '\u{200e}' | '\u{200f}' | '\u{61c}' or not symbol.is_unsafe_to_print()
+  })
 }
 
 fn sample_with(stray: Char, at: Int) -> Text {
@@ -117,7 +119,8 @@ const sample = "a b = #123 // c\n\n  d: mix(a b 5%, red)\r\nrgb(1 2 3)"
 
 test "a palette with any ASCII character or an odd space anywhere is refused or kept" {
   codes = List.filled_by(128, code => Char(u8(code)))
-  for stray in codes + "\u{85}\u{a0}\u{200b}\u{2028}\u{202e}\u{3000}\u{feff}".char_list() {
+  for stray in codes
+      + "\u{85}\u{a0}\u{61c}\u{200b}\u{200f}\u{2028}\u{202e}\u{3000}\u{feff}".char_list() {
     for at in 0..=sample.size { expect_refused_or_kept(sample_with(stray, at)) }
   }
 }
