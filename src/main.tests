@@ -819,3 +819,12 @@ test "a direction override, embedding or isolate is never printed" with scenario
     }
   })
 }
+
+test "joined Windows files are read, whatever each one starts with" with scenarios {
+  input = "\u{feff}// Canyon\r\nochre = #CC8833\r\n\u{feff}// Harbor\r\nhull = navy\r\n"
+    + "\u{feff}\r\n\u{feff}#112244\r\n\u{feff}trim = ochre\r\n"
+  expected = "// Canyon\nochre = #c83\n// Harbor\nhull = #000080\n\n#124\ntrim = #c83\n"
+  with_tool(() => {
+    expect run_command("--palette-only", input: input) == CommandResult { stdout: expected }
+  })
+}
