@@ -71,6 +71,7 @@ fn expect_linking_is_safe(text: Str, notation: Notation = :hex) {
     remarks.clear()
     expect Palette.parse(once, edit remarks)?.swatches == before.swatches and remarks.is_empty()
     expect link(parsed(once), styles[at]) == once
+    expect not once.lines().any(line => line.starts_with("\u{feff}"))
     expect once.chars.all(symbol => {
       symbol is '\t' | '\n' | '\u{200e}' | '\u{200f}' | '\u{61c}' or not symbol.is_unsafe_to_print()
     })
@@ -117,7 +118,12 @@ test "a linked palette reads back, and linking it again changes nothing" (
 }
 
 fn expect_safe_with_stray(stray: Str) {
-  samples = ["#123\n a b = #123 // c\nd: mix(a b 5%, red)", "a = #123\n#123", "#f00\nred=#c00"]
+  samples = [
+    "#123\n a b = #123 // c\nd: mix(a b 5%, red)",
+    "a = #123\n#123",
+    "  a = #123\n#123\na",
+    "#f00\nred=#c00",
+  ]
   for sample in samples {
     for at in 0..=sample.size {
       expect_linking_is_safe("{sample[..at]}{stray}{sample[at..]}")

@@ -80,6 +80,28 @@ test "a rewrite keeps every line, name, space and comment" (
   expect rewritten(rewritten(typed, notation) else "refused") == expected
 }
 
+test "byte-order marks at the start of any line make no difference to a rewrite" (
+  lines: List<(DrawnLine, u8)>,
+  ending: Ending,
+  has_last_ending: Bool,
+) {
+  var marked = "", plain = ""
+  for index, (line, marks) in lines {
+    typed = line.texts(index).0
+    after = if has_last_ending or index < lines.size - 1 { ending.typed } else { "" }
+    marked.add("{"\u{feff}".repeat(marks % 3)}{typed}{after}")
+    plain.add("{typed}{after}")
+  }
+
+  expect rewritten(plain) is not none
+  expect rewritten(marked) == rewritten(plain)
+}
+
+test "an empty Windows file adds nothing to the one that it's joined to" {
+  first = each("", "#123{each(Ending.all).typed}")
+  expect rewritten(first + "\u{feff}".repeat(each(1, 2))) == rewritten(first)
+}
+
 test "any run of line endings keeps its count of lines" {
   var typed = ""
   for _ in 0..5 { typed.add(each("", "\r", "\n", "\u{2028}", "// a")) }
