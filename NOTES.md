@@ -43,6 +43,7 @@ None.
   by, so `ø`, `ı`, `æ` and a full-width `ｇ` are `o`, `i`, `ae` and `g`. A digit is 0 to 9 in any script,
   so `gold²` is alike to `gold`. If several swatches are alike to a name, the error names the first.
 - A palette is UTF-8. A line may end with LF, CR LF, CR, a vertical tab, U+0085, U+2028 or U+2029.
+- Byte-order marks at the start of any line are ignored, so files from Windows can be joined.
 
 ### Mixing
 - A mix's shares are clamped first, and then checked for adding up to 100%.
@@ -61,9 +62,9 @@ None.
   ivory is `hsl(60 99% 97%)` though its saturation is 100%, and `#000100` is `hsl(99 9% .2%)`.
 - Being shorter never changes a number's form. A hue is from 0 to 360, so it's `359.8` and not `-.2`,
   an alpha is `.004` and not `.4%`, and `rgb()` has whole levels.
-- A rewrite ends its lines with LF, drops a byte-order mark, writes a form feed as a space, and
-  replaces other control characters in comments, apart from tabs. It replaces direction overrides,
-  embeddings and isolates too.
+- A rewrite ends its lines with LF, drops byte-order marks from their starts, and writes a form feed
+  as a space. In comments, it replaces direction overrides, embeddings and isolates, and any other
+  control character but a tab.
 
 ### Linking
 - `--link` changes only the rewritten palette, and only what each line is set to.
@@ -75,8 +76,8 @@ None.
 - Of the lines that are set to literals with the same four channels, the first with a name is the
   keeper, and all the others are set to its name. If none has a name, all stay literal. A line
   that's set to a name or a mix is never a keeper, and is never pointed at one.
-- A name may begin with a byte-order mark, as when two files are joined. If a linked palette would
-  start with that mark, and losing it would change a swatch's name or the indent, a space goes first.
+- An indented name may begin with a byte-order mark. If a linked line would start with that mark, it's
+  dropped, unless that would change the indent. Then a space goes first.
 
 ### With `--names`
 - A color is written as CSS's name, in lower case, if all four channels match and the name has fewer

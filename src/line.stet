@@ -1,4 +1,5 @@
 // Splits a palette's line around its color, so that a rewrite can leave the rest as it was.
+import unicode
 
 // In `ochre = #c83  // walls`, the lead is `ochre = ` and the tail is `  // walls`.
 pub data Line { lead: Str, value: Str, tail: Str }
@@ -17,6 +18,11 @@ pub fn Line.split(text: Str) -> Line {
 pub fn Line.name(self) -> Str? { @lead[..try @lead.find_in(separators)] }
 
 pub fn Line.has_swatch(self) -> Bool { not (@lead.is_empty() and @value.is_empty()) }
+
+// Each file from Windows may start with one, so where files were joined, any line may.
+pub fn drop_byte_order_marks(text: Str) -> Str {
+  unicode.split_prefix_where(text, symbol => symbol == '\u{feff}').1
+}
 
 test "a line splits around its color" {
   expect Line.split(" a = #c83  // b: c")

@@ -1,10 +1,10 @@
 // Rewrites a palette so that changing one swatch still changes those that are made from it.
 import ./color { Color }
 import ./expression { Expression, Operand }
-import ./line { Line }
+import ./line { drop_byte_order_marks }
 import ./mixing { whole_mix }
 import ./number
-import ./palette { Palette, Remark, Swatch, split_lines }
+import ./palette { Palette, Remark, Swatch }
 import ./rewriting
 import ./style { Style }
 
@@ -12,7 +12,7 @@ pub fn link(palette: Palette, style: Style) -> Text {
   claim reads_back(result, palette)
 
   values = linked_values(palette, palette.expressions(), style)
-  text = protect_start(rewriting.with_values(palette, values))
+  text = rewriting.with_values(palette, values).split('\n').map(mend_start).join("\n")
 
   // People replace their palettes with this text, so stopping is better than changing a swatch.
   if not reads_back(text, palette) { panic("a linked palette doesn't read back") }
@@ -102,12 +102,11 @@ pub proof fn names_never_lengthen(palette: Palette, expressions: [Expression], s
   }
 }
 
-// A name may begin with a byte-order mark, which a reader drops from the start of a file. If that
-// would change the first line's name or indent, a space in front keeps the mark.
-fn protect_start(take text: Text) -> Text {
-  first_line = text.cut('\n').0
-  as_read = split_lines(first_line).first() else return text
-  if as_read.lead == Line.split(first_line).lead { text } else { " {text}" }
+// A line may be set to a name that begins with a byte-order mark, which a reader would drop. So
+// it's dropped here, unless that would indent the line. Then a space in front keeps the mark.
+fn mend_start(line: Str) -> Text {
+  as_read = drop_byte_order_marks(line)
+  if as_read.size < line.size and as_read.starts_with(" ") { " {line}" } else { as_read }
 }
 
 // Whether the text has the same swatches as the palette, with no mistake and nothing clamped.

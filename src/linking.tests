@@ -71,7 +71,7 @@ fn expect_linking_is_safe(text: Str, notation: Notation = :hex) {
     remarks.clear()
     expect Palette.parse(once, edit remarks)?.swatches == before.swatches and remarks.is_empty()
     expect link(parsed(once), styles[at]) == once
-    expect not once.lines().any(line => line.starts_with("\u{feff}"))
+    expect not once.split('\n').any(line => line.starts_with("\u{feff}"))
     expect once.chars.all(symbol => {
       symbol is '\t' | '\n' | '\u{200e}' | '\u{200f}' | '\u{61c}' or not symbol.is_unsafe_to_print()
     })
@@ -146,9 +146,11 @@ test "linking is safe with byte-order marks anywhere" {
 
 test "a space protects a name's byte-order mark, only where losing it would change the palette" {
   mark = "\u{feff}"
-  expect linked("#123\n{mark} a = #123") == " {mark} a\n{mark} a = #123\n"
-  expect linked("{mark.repeat(3)}a = #123") == " {mark}a = #123\n"
-  expect linked("#123\n{mark}a = #123") == "{mark}a\n{mark}a = #123\n"
+  expect linked("#123\n {mark} a = #123\na") == " {mark} a\n {mark} a = #123\n {mark} a\n"
+  expect linked("#123\n {mark}a = #123\na") == "a\n {mark}a = #123\na\n"
+  expect linked("#123\n{mark} a = #123") == "a\n a = #123\n"
+  expect linked("{mark.repeat(3)}a = #123") == "a = #123\n"
+  expect linked("#123\n{mark}a = #123") == "a\na = #123\n"
   expect linked("{mark}a = #123") == "a = #123\n"
 }
 

@@ -7,7 +7,7 @@ import ./clamping { Amount, Clamp }
 import ./color { Color }
 import ./css
 import ./expression { Expression, Name, Operand, likeness }
-import ./line { Line }
+import ./line { Line, drop_byte_order_marks }
 import ./mixing
 
 pub data Swatch { line_number: Int, name: Text?, color: Color }
@@ -180,14 +180,12 @@ fn Palette.reads_as_css_name(self, text: Str, color: Color) -> Bool {
     and css_color(name) == color
 }
 
-pub fn split_lines(text: Str) -> List<Line> {
-  pieces = text.trim_prefix("\u{feff}").lines()
-  var lines = pieces.flat_map(piece => {
-    unicode.split_where(piece, is_other_line_end).map(line => Line.split(line))
-  })
+fn split_lines(text: Str) -> List<Line> {
+  pieces = text.lines().flat_map(piece => unicode.split_where(piece, is_other_line_end))
+  var lines = pieces.map(piece => Line.split(drop_byte_order_marks(piece)))
 
-  // Like a last LF, any other last ending doesn't start another line.
-  if text.chars.last() is some(last) and is_other_line_end(last) { _ = lines.pop() }
+  // Like a last LF, any other last ending doesn't start another line, and nor do marks after one.
+  if not text.ends_with("\n") and lines.last() == Line.split("") { _ = lines.pop() }
   lines
 }
 
