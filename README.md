@@ -134,8 +134,9 @@ The same goes for a name that's alike to any swatch's.
 ## What's proved and what's tested
 **Proved.** These rules hold for any palette, unless the program stops with a panic. They share two
 gaps, which are only tested:
-- **What your text means.** That's where lines and comments end, which spellings are the same name,
-  CSS's table of names, and which value each number in `rgb()`, `hsl()` or `mix()` sets.
+- **What your text means.** That's where lines and comments start and end, which spellings are the
+  same name or alike, CSS's table of names, which value each number in `rgb()`, `hsl()` or `mix()`
+  sets, and that amounts from 0 to 1 are refused.
 - **What's printed.** That's whether each option takes effect, whether colors come out in the
   notation that you chose, and the report's rows and the messages' words.
 
@@ -160,8 +161,9 @@ The rules are:
   clamp is reported on each of its lines, are only tested.
 - **Reading a palette.** A palette is refused exactly when a mistake is found. Otherwise each line
   with more than a comment is one swatch, with that line's name and color. A name stands for the one
-  swatch that has it, and for CSS's color only if none does. The same goes for names in the
-  background. That cycles are found, and that a good palette is accepted, are only tested.
+  swatch that has it, and for CSS's color only if none does and no other line's name is alike. The
+  same goes for names in the background. That cycles are found, that a good palette is accepted, and
+  which swatch an error names, are only tested.
 - **Rewriting.** A plain rewrite has every line, in order, each with its own color. That names and
   comments come through unchanged, apart from control characters, is only tested.
 - **Linking.** Where several lines spell out the same color, the value chosen for the copies is the
@@ -184,7 +186,7 @@ The rules are:
 - A linked palette is read again as a whole. The program stops unless that gives the same names and
   channels, with no error or warning.
 - `--names` uses a name only if it reads as CSS's name for the same four channels, and no swatch has
-  it.
+  it or one that's alike.
 
 **Only tested,** besides the above: that an `hsl()` has the fewest digits, that a huge hue keeps its
 angle, that a plain rewrite reads back as a whole, that linking twice changes nothing, the words for
@@ -193,11 +195,13 @@ a color, and that nothing else panics.
 | Check | What it does |
 |-|-|
 | src/rewriting.tests | Rewrites drawn palettes, and ones with a stray character at each position. |
-| src/linking.tests | Links drawn palettes, and ones with a stray character, with and without `--names`, then reads them back and links them again. |
+| src/linking.tests | Links drawn palettes, and ones with a stray character, with and without `--names`, then reads them back and links them again. Tries every three-line palette of some names that are alike. |
+| src/palette.tests | Puts each of Unicode's signs, spaces and accented Latin letters in a name that's alike to one of CSS's. |
+| src/main.tests | Runs the whole command. It compares each direction mark with a zero-width space, at each position in a palette. |
 | src/words.tests | Pins each edge between two words. |
 | test/reference.py | Compares the whole report on 10,000 random colors and mixes with test/model.py, in each notation and over four backgrounds. |
 | test/cleanup.py | Compares `--link` in each notation, and `--near` at each N, with a slow model on 2,000 crowded swatches. |
-| test/names.py | Compares `--names` with a slow model on all 149 names, in each notation, linked or not, in palettes that define none, some or all of them. |
+| test/names.py | Compares `--names` with a slow model on all 149 names, in each notation, linked or not, in palettes whose names match or are alike to none, some or all of them. |
 | test/large.sh | Runs long chains and cycles, and `--link`, `--near` and `--names` on 100,000 swatches or more. |
 | test/damaged.py | Damages good lines in every small way. A separate grammar says which have to be refused, and what color the rest have. |
 | slow/every_color.stet | Checks that the `hsl()` of all 16.7 million opaque colors reads back, and that no other with up to three decimal places in all has fewer digits. It takes several minutes, and `stet test` doesn't run it. |

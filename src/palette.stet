@@ -26,6 +26,8 @@ pub type Palette {
       and every earlier in @swatches[..at] { earlier.line_number < swatch.line_number }
   }
 
+  claim lists_lookalikes(@lookalikes, @positions)
+
 // For each of CSS's names, the positions of the swatches whose names are alike to it.
 type Lookalikes = Map<Text, List<Int>>
 
@@ -63,6 +65,13 @@ pub fn Palette.parse(text: Str, edit remarks: List<Remark>) -> Palette? {
     every key, at in parsed.positions {
       0 <= at < parsed.swatches.size
         and name_on(parsed.lines[parsed.swatches[at].line_number - 1])?.key == key
+    }
+  }
+
+  // No line gets CSS's color for a name that's alike to another swatch's.
+  claim if result is some(parsed) {
+    every at, swatch in parsed.swatches {
+      not parsed.has_near_miss(parsed.lines[swatch.line_number - 1].value, own: at)
     }
   }
 
@@ -117,7 +126,10 @@ pub fn Palette.evaluate(self, text: Str, edit clamps: List<Clamp>) -> Color {
   proved require clamps.is_empty()
 
   claim every Amount.within(_, _, recorded) returned _ { recorded.is_prefix_of(clamps) }
-  claim if succeeds { @color_said_by(text) == result }
+  claim if succeeds {
+    @color_said_by(text) == result and not @has_near_miss(text, own: none)
+  }
+
   claim if fails {
     @color_said_by(text) is none or @has_near_miss(text, own: none)
   }
@@ -169,6 +181,9 @@ pub fn Palette.css_name(self, color: Color) -> Text? {
   claim if result is some(text) {
     expression_in(text) is some(:single(:name(name))) and not @positions.has(name.key)
   }
+
+  // Nor is it an error on any line.
+  claim if result is some(text) { not @has_near_miss(text, own: none) }
 
   css.names_of(color).first_where(text => @reads_as_css_name(text, color))
 }
@@ -268,8 +283,15 @@ fn unknown_names(parsed: Expression, positions: Map<Text, Int>) -> List<Text> {
 }
 
 fn find_lookalikes(positions: Map<Text, Int>) -> Lookalikes {
+  claim lists_lookalikes(result, positions)
+
   var lookalikes = Lookalikes()
   for key, at in positions {
+    invariant lists_only_lookalikes(lookalikes, positions)
+    invariant every done, done_at in positions {
+      _rest.has(done) or is_listed_if_alike(done, done_at, lookalikes)
+    }
+
     alike = likeness(key)
     if css.color_named(alike) is not none { lookalikes.get_or_insert(alike, []).push(at) }
   }
@@ -280,6 +302,10 @@ fn find_lookalikes(positions: Map<Text, Int>) -> Lookalikes {
 // If a name would get CSS's color, returns the first swatch that it may have been meant for. The
 // swatch that uses it, at `own`, doesn't count, so that `sky blue = skyblue` is fine.
 fn missed_swatch(name: Name, positions: Map<Text, Int>, lookalikes: Lookalikes, own: Int?) -> Int? {
+  proved require lists_lookalikes(lookalikes, positions)
+
+  claim (result is not none) == is_near_miss(name, positions, own)
+
   alike = try lookalikes.get(name.key)
   if positions.has(name.key) { return none }
   alike.first_where(at => at != own)
@@ -290,8 +316,14 @@ fn near_misses(
   positions: Map<Text, Int>,
   lookalikes: Lookalikes,
 ) -> List<Remark> {
+  proved require lists_lookalikes(lookalikes, positions)
+
+  claim has_mistake(result) or have_no_near_miss(entries, positions)
+
   var remarks = List<Remark>()
   for own, entry in entries {
+    invariant has_mistake(remarks) or have_no_near_miss(entries[..own], positions)
+
     for name in entry.references() {
       missed = entries[missed_swatch(name, positions, lookalikes, own) else continue]
       missed_name = missed.name else panic("a lookalike was found by its name")
