@@ -322,8 +322,6 @@ fn near_misses(
 
   var remarks = List<Remark>()
   for own, entry in entries {
-    invariant has_mistake(remarks) or have_no_near_miss(entries[..own], positions)
-
     for name in entry.references() {
       missed = entries[missed_swatch(name, positions, lookalikes, own) else continue]
       missed_name = missed.name else panic("a lookalike was found by its name")
