@@ -320,6 +320,9 @@ fn near_misses(
 
   claim has_mistake(result) or have_no_near_miss(entries, positions)
 
+  // Most palettes have none, and needn't have their names listed again.
+  if lookalikes.is_empty() { return [] }
+
   var remarks = List<Remark>()
   for own, entry in entries {
     for name in entry.references() {
