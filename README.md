@@ -148,10 +148,10 @@ The rules are:
   Converting from HSL, with numbers kept to six decimal places, gives each channel the nearest level
   to CSS's formula. A half rounds up.
 - **Mixing.** A mix's hue lies on the shorter way between its two colors, and divides it by the
-  shares. That goes by their eight-bit channels, whose hues may differ from those you typed. But mixed
-  with a gray, a color keeps its hue. One that isn't nearly gray also keeps it against one that is,
-  at any share above 0%. Saturation, lightness and alpha are weighted means. The result is rounded
-  once, at the end, and mixing never panics. The way between opposite hues is only tested.
+  shares. That goes by their eight-bit channels, whose hues may differ from those you typed. But a
+  color keeps its hue if it's mixed with a gray. So does one that isn't nearly gray, if it's mixed
+  with less than 100% of one that is. Saturation, lightness and alpha are weighted means. The result
+  is rounded once, at the end, and mixing never panics. The way between opposite hues is only tested.
 - **A mix adds no tint.** If one color has more red than green, and the other has at least as much
   red as green, the mix has at least as much red as green. The same goes for any two channels.
   Where a color keeps its hue, as above, two equal channels stay equal.
