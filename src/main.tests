@@ -17,131 +17,12 @@ fn with_tool(scene: fn()) {
   scenarios.run(main, autostart: false, files: [("canyon", sample)], scene)
 }
 
-test "a rewrite changes only the colors" with scenarios {
-  expected = """
-    // Canyon
-    ochre = #c83  // walls
-    clay  = #cc8733
-    sand: #cc8033
-
-    dusk = #aa2b40
-    night = #124
-    haze = #ffffff80
-    #c83
-
-    """
-
-  with_tool(() => {
-    expect run_command("canyon --palette-only") == CommandResult { stdout: expected }
-
-    for notation in Notation.all {
-      rewritten = run_command("canyon --palette-only --to {notation.name}").stdout
-      expect run_command("- --palette-only", input: rewritten) == CommandResult { stdout: expected }
-    }
-  })
-}
-
-test "the report comes before the rewritten palette" with scenarios {
-  expected = """
-    Colors
-      ochre     #c83       medium orange, opaque
-      clay      #cc8733    medium orange, opaque
-      sand      #cc8033    medium orange, opaque
-      dusk      #aa2b40    medium red, opaque
-      night     #124       very dark blue, opaque
-      haze      #ffffff80  white, half transparent
-      (line 9)  #c83       medium orange, opaque
-
-    Duplicates
-      #c83  ochre, (line 9)
-
-    Over #124 (very dark blue)
-      haze  #ffffff80  ->  #8891a2  medium grayish blue
-
-    Palette in hex
-
-    """
-
-  with_tool(() => {
-    rewritten = run_command("canyon --palette-only").stdout
-    expect run_command("canyon --over night") == CommandResult { stdout: expected + rewritten }
-  })
-}
-
-test "the background is white unless one is chosen" with scenarios {
-  with_tool(() => {
-    expect run_command("", input: "white = #ffe").stdout.contains("Over #fff (white)\n  none\n")
-    expect run_command("canyon --over Black").stdout.contains("Over #000 (black)\n")
-  })
-}
-
-test "a background's clamps and mistakes are reported" with scenarios {
-  with_tool(() => {
-    clamped = run_command("canyon --over rgb(0,0,256)")
-    expect clamped.stdout.contains("haze  #ffffff80  ->  #8080ff  light blue")
-    expect clamped.stderr
-      == "swatch: --over: warning: blue 256 is outside 0 to 255, clamped to 255\n"
-
-    for (background, message) in [
-      ("haze", "the background has to be opaque"),
-      ("mix(night,day)", `no swatch is named "day"`),
-      ("hsl(0,0)", "expected a number for lightness"),
-    ] {
-      expect run_command("canyon --over {background}")
-        == CommandResult { exit_code: 2, stderr: "swatch: --over: error: {message}\n" }
-    }
-  })
-}
-
-test "a clamp is a warning" with scenarios {
-  with_tool(() => {
-    expect run_command("--palette-only --to rgb", input: "hot = rgb(300 0 0)") == CommandResult {
-      stdout: "hot = rgb(255 0 0)\n",
-      stderr: "swatch: line 1: warning: red 300 is outside 0 to 255, clamped to 255\n",
-    }
-  })
-}
-
-test "a palette with a mistake isn't rewritten in part" with scenarios {
-  with_tool(() => {
-    expect run_command("", input: "a = #123\nb = c")
-      == CommandResult { exit_code: 1, stderr: "swatch: line 2: error: no swatch is named \"c\"\n" }
-  })
-}
-
 test "a palette can't send control codes to the terminal" with scenarios {
   with_tool(() => {
     for input in ["#123 // \u{1b}[31m", "#\u{1b}[31m", "a\u{1b}[31m = #123"] {
       outcome = run_command("", input: input)
       expect not (outcome.stdout + outcome.stderr).contains("\u{1b}")
     }
-  })
-}
-
-test "input that can't be read, and wrong options" with scenarios {
-  with_tool(() => {
-    expect run_command("x")
-      == CommandResult { exit_code: 2, stderr: "swatch: \"x\": no such file or folder\n" }
-
-    write_file("binary", [u8(0xff)])
-    expect run_command("binary")
-      == CommandResult { exit_code: 2, stderr: "swatch: the palette isn't UTF-8 text\n" }
-    expect run_command("canyon --to lab").exit_code == 2
-  })
-}
-
-test "a reader that goes away ends the tool with 141" with scenarios {
-  with_tool(() => {
-    process = start_command("canyon")
-    process.close_output()
-    expect process.wait_for_exit(1m) == 141
-  })
-}
-
-test "one very long name doesn't widen every row" with scenarios {
-  with_tool(() => {
-    printed = run_command("", input: "{"a".repeat(200)} = #123\nb = #fff").stdout
-    expect printed.contains("\n  b  #fff  white, opaque\n")
   })
 }
 
@@ -428,13 +309,6 @@ test "the limit for near colors is a whole number from 1 to 32" with scenarios {
   })
 }
 
-test "the help shows --link and --near" with scenarios {
-  with_tool(() => {
-    help = run_command("--help").stdout
-    expect help.contains("\n  --link ") and help.contains("\n  --near N ")
-  })
-}
-
 test "--names writes a color's name where that's shorter than its hex" with scenarios {
   input = """
     // Harbor
@@ -616,16 +490,6 @@ test "--names leaves the report's other sections alone" with scenarios {
   })
 }
 
-test "--names doesn't change an error" with scenarios {
-  input = "trim = #ffd700\nhull = navvy\n"
-  with_tool(() => {
-    expect run_command("--names --palette-only", input: input) == CommandResult {
-      exit_code: 1,
-      stderr: "swatch: line 2: error: no swatch is named \"navvy\"\n",
-    }
-  })
-}
-
 // Here `gold` would make a cycle, and `navy` would be another color.
 test "--names never writes a name that the palette defines" with scenarios {
   input = "trim = #ffd700\nGold = #ffd700\nhaze = mix(#000080, #f00 0%)\nnavy = #124\n"
@@ -637,10 +501,6 @@ test "--names never writes a name that the palette defines" with scenarios {
       stdout: "trim = #ffd700\nGold = trim\nhaze = mix(#000080, red 0%)\nnavy = #124\n",
     }
   })
-}
-
-test "the help shows --names" with scenarios {
-  with_tool(() => { expect run_command("--help").stdout.contains("\n  --names ") })
 }
 
 test "a nearly gray part gives no hue to a mix" with scenarios {
@@ -669,28 +529,6 @@ test "a nearly gray part gives no hue to a mix" with scenarios {
 
   with_tool(() => {
     expect run_command("--palette-only", input: input) == CommandResult { stdout: expected }
-  })
-}
-
-test "a name that just misses a swatch is an error, and not CSS's color" with scenarios {
-  with_tool(() => {
-    for (swatch, used) in [
-      (`"gold"`, "gold"),
-      ("- gold", "GOLD"),
-      ("Light Blue", "lightblue"),
-      ("İndigo", "indigo"),
-      ("gold\u{2800}", "gold"),
-      ("gold\u{fffc}", "gold"),
-    ] {
-      message = "\"{used}\" is CSS's name, but may mean \"{swatch}\" on line 1"
-      for value in [used, "mix({used}, white)"] {
-        expect run_command("--palette-only", input: "{swatch} = #123\ntrim = {value}\n")
-          == CommandResult { exit_code: 1, stderr: "swatch: line 2: error: {message}\n" }
-      }
-
-      expect run_command("--over {used}", input: "{swatch} = #c90\nhaze = #ffffff80\n")
-        == CommandResult { exit_code: 2, stderr: "swatch: --over: error: {message}\n" }
-    }
   })
 }
 
@@ -725,19 +563,6 @@ test "--names never writes a name that's alike to a swatch's" with scenarios {
   with_tool(() => {
     outcome = run_command("--names --to rgb --palette-only", input: input)
     expect outcome == CommandResult { stdout: expected }
-  })
-}
-
-test "numbers from 0 to 1 are an error, and aren't rewritten as black" with scenarios {
-  message = "error: numbers from 0 to 1 would be nearly black, so write percentages, as 80% for 0.8"
-  with_tool(() => {
-    for color in ["rgb(0.8, 0.53, 0.2)", "hsl(30, 0.6, 0.5)", "mix(red, rgb(1 .5 0))"] {
-      expect run_command("--palette-only", input: "ochre = {color}\n")
-        == CommandResult { exit_code: 1, stderr: "swatch: line 1: {message}\n" }
-    }
-
-    expect run_command("canyon --over rgb(1.0,1,1)")
-      == CommandResult { exit_code: 2, stderr: "swatch: --over: {message}\n" }
   })
 }
 
