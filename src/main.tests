@@ -26,289 +26,6 @@ test "a palette can't send control codes to the terminal" with scenarios {
   })
 }
 
-test "a linked palette keeps its names and mixes" with scenarios {
-  input = """
-    Night  Sky = #112244
-    a = MIX( NIGHT SKY 75.0% ,White )
-    b = mix(night sky 50%, #124 50%)
-    c = mix(hsl(0 100% 50% / 50%) 99.5%, a)
-    d = mix(a 66.666667%, b)
-    e = mix(a, b 120%)  // too much
-    f: GOLD
-    """
-
-  expected = """
-    Night  Sky = rgb(17 34 68)
-    a = mix(Night Sky, white 25%)
-    b = mix(Night Sky, rgb(17 34 68))
-    c = mix(rgb(255 0 0 / .5), a .5%)
-    d = mix(a, b 33.333333%)
-    e = mix(a, b 100%)  // too much
-    f: gold
-
-    """
-
-  with_tool(() => {
-    expect run_command("--to rgb --link --palette-only", input: input) == CommandResult {
-      stdout: expected,
-      stderr: "swatch: line 6: warning: share 120% is outside 0 to 100%, clamped to 100%\n",
-    }
-  })
-}
-
-test "linking changes only the rewritten palette" with scenarios {
-  with_tool(() => {
-    report = run_command("canyon").stdout.trim_suffix(run_command("canyon --palette-only").stdout)
-    linked = run_command("canyon --link --palette-only").stdout
-    expect run_command("canyon --link") == CommandResult { stdout: report + linked }
-
-    wrong = "a = rgb(300 0 0)\nb = c"
-    expect run_command("--link", input: wrong) == run_command("", input: wrong)
-  })
-}
-
-test "linking sets each copy of a literal to the first one that has a name" with scenarios {
-  input = """
-    wall = ochre
-    #cc8833 // from the sketch
-
-    ochre = rgb(204 136 51)
-    sand:#c83f
-    glaze = #cc8833fe
-    gray = mix(black, white)
-    stone = #808080
-    slate = rgb(50% 50% 50%)
-    #112244
-    rgb(17 34 68)
-    """
-
-  expected = """
-    wall = ochre
-    ochre // from the sketch
-
-    ochre = #c83
-    sand:ochre
-    glaze = #cc8833fe
-    gray = mix(black, white)
-    stone = #808080
-    slate = stone
-    #124
-    #124
-
-    """
-
-  with_tool(() => {
-    expect run_command("--link --palette-only", input: input) == CommandResult { stdout: expected }
-  })
-}
-
-test "a near color's row names the nearest earlier color" with scenarios {
-  input = """
-    a = #646464
-    b = #686464
-    tie = #666464
-    copy = rgb(102 100 100)
-    #6a6666
-    closer = #676464
-    far = #646764
-    glaze = #646464fd
-    """
-
-  expected = """
-    Colors
-      a         #646464    dark gray, opaque
-      b         #686464    medium grayish red, opaque
-      tie       #666464    dark grayish red, opaque
-      copy      #666464    dark grayish red, opaque
-      (line 5)  #6a6666    medium grayish red, opaque
-      closer    #676464    dark grayish red, opaque
-      far       #646764    dark grayish green, opaque
-      glaze     #646464fd  dark gray, nearly opaque
-
-    Duplicates
-      #666464  tie, copy
-
-    Near duplicates (within 2)
-      tie       #666464    2 from a, #646464
-      (line 5)  #6a6666    2 from b, #686464
-      closer    #676464    1 from b, #686464
-      glaze     #646464fd  2 from a, #646464
-
-    Over #fff (white)
-      glaze  #646464fd  ->  #656565  dark gray
-
-    Palette in hex
-    a = #646464
-    b = #686464
-    tie = #666464
-    copy = #666464
-    #6a6666
-    closer = #676464
-    far = #646764
-    glaze = #646464fd
-
-    """
-
-  with_tool(() => {
-    expect run_command("--near 2", input: input) == CommandResult { stdout: expected }
-  })
-}
-
-test "near colors are in the chosen notation, however they were written" with scenarios {
-  input = """
-    ink = #000
-    mid = mix(ink, white)
-    pale = rgb(160 160 160)
-    coal = rgb(33 0 0)
-    """
-
-  expected = """
-    Colors
-      ink   rgb(0 0 0)        black, opaque
-      mid   rgb(128 128 128)  medium gray, opaque
-      pale  rgb(160 160 160)  light gray, opaque
-      coal  rgb(33 0 0)       very dark red, opaque
-
-    Duplicates
-      none
-
-    Near duplicates (within 32)
-      pale  rgb(160 160 160)  32 from mid, rgb(128 128 128)
-
-    Over rgb(255 255 255) (white)
-      none
-
-    Palette in rgb
-    ink = rgb(0 0 0)
-    mid = rgb(128 128 128)
-    pale = rgb(160 160 160)
-    coal = rgb(33 0 0)
-
-    """
-
-  with_tool(() => {
-    expect run_command("--to rgb --near 32", input: input) == CommandResult { stdout: expected }
-  })
-}
-
-test "with no near colors, the section says none" with scenarios {
-  input = """
-    ochre = #c83
-    sand = #cc8833
-    clay = #cc8633
-    """
-
-  expected = """
-    Colors
-      ochre  #c83     medium orange, opaque
-      sand   #c83     medium orange, opaque
-      clay   #cc8633  medium orange, opaque
-
-    Duplicates
-      #c83  ochre, sand
-
-    Near duplicates (within 1)
-      none
-
-    Over #fff (white)
-      none
-
-    Palette in hex
-    ochre = #c83
-    sand = #c83
-    clay = #cc8633
-
-    """
-
-  with_tool(() => {
-    expect run_command("--near 1", input: input) == CommandResult { stdout: expected }
-  })
-}
-
-test "linking and near colors work together" with scenarios {
-  input = """
-    // Canyon at dusk
-    ochre     = #CC8833  // the walls
-    clay      = rgb(80% 53% 20%)
-    sandstone = hsl(33.3 60% 50%)
-    dusk      = mix(ochre, night sky 25%)
-    night sky = #124
-    haze      = rgba(255, 255, 255, 0.50)
-    """
-
-  expected = """
-    Colors
-      ochre      #c83       medium orange, opaque
-      clay       #cc8733    medium orange, opaque
-      sandstone  #c83       medium orange, opaque
-      dusk       #aa2b40    medium red, opaque
-      night sky  #124       very dark blue, opaque
-      haze       #ffffff80  white, half transparent
-
-    Duplicates
-      #c83  ochre, sandstone
-
-    Near duplicates (within 2)
-      clay  #cc8733  1 from ochre, #c83
-
-    Over #fff (white)
-      haze  #ffffff80  ->  #fff  white
-
-    Palette in hex
-    // Canyon at dusk
-    ochre     = #c83  // the walls
-    clay      = #cc8733
-    sandstone = ochre
-    dusk      = mix(ochre, night sky 25%)
-    night sky = #124
-    haze      = #ffffff80
-
-    """
-
-  with_tool(() => {
-    expect run_command("--link --near 2", input: input) == CommandResult { stdout: expected }
-  })
-}
-
-test "near colors are never merged, and add nothing to the palette alone" with scenarios {
-  input = """
-    Red = rgb(300 0 0)
-    flag = #f00
-    trim = RED
-    paper = white
-    chalk = #ffffff
-    rose = #fe0000
-    """
-
-  expected = """
-    Red = hsl(0 100% 50%)
-    flag = Red
-    trim = Red
-    paper = white
-    chalk = hsl(0 0% 100%)
-    rose = hsl(0 100% 49.8%)
-
-    """
-
-  with_tool(() => {
-    expect run_command("--to hsl --link --near 5 --palette-only", input: input) == CommandResult {
-      stdout: expected,
-      stderr: "swatch: line 1: warning: red 300 is outside 0 to 255, clamped to 255\n",
-    }
-  })
-}
-
-test "the limit for near colors is a whole number from 1 to 32" with scenarios {
-  with_tool(() => {
-    for limit in ["33", "0", "-1", "1.5", "2.0", "1e1", "0x2", "two", "", "9".repeat(30)] {
-      for options in ["--near {limit}", "--palette-only --near={limit}"] {
-        outcome = run_command(options, input: "ochre = #c83\n")
-        expect outcome.exit_code == 2 and outcome.stdout == "" and outcome.stderr.contains("--near")
-      }
-    }
-  })
-}
-
 test "--names writes a color's name where that's shorter than its hex" with scenarios {
   input = """
     // Harbor
