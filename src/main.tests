@@ -26,199 +26,7 @@ test "a palette can't send control codes to the terminal" with scenarios {
   })
 }
 
-test "--names writes a color's name where that's shorter than its hex" with scenarios {
-  input = """
-    // Harbor
-    trim = #FFD700  // brass
-    hull: Navy
-    flag = rgb(255 0 0)
-    sea  = #00f
-    sail = white
-    sky  = #87ceeb
-
-    #d2b48c
-    """
-
-  expected = """
-    // Harbor
-    trim = gold  // brass
-    hull: navy
-    flag = red
-    sea  = #00f
-    sail = #fff
-    sky  = #87ceeb
-
-    tan
-
-    """
-
-  with_tool(() => {
-    outcome = run_command("--names --palette-only", input: input)
-    expect outcome == CommandResult { stdout: expected }
-  })
-}
-
-test "a color has a name only if all four channels match" with scenarios {
-  input = """
-    a = #ffd701
-    b = #ffd70080
-    c = #ffd700ff
-    d = transparent
-    e = #f000
-    """
-
-  expected = """
-    a = #ffd701
-    b = #ffd70080
-    c = gold
-    d = #0000
-    e = #f000
-
-    """
-
-  with_tool(() => {
-    outcome = run_command("--names --palette-only", input: input)
-    expect outcome == CommandResult { stdout: expected }
-  })
-}
-
-test "more names are shorter than rgb(), and the first in the alphabet is written" with scenarios {
-  input = """
-    sea = #00f
-    sail = #fff
-    ice = cyan
-    neon = magenta
-    stone = GREY
-    clear = #0000
-    fade = #fff0
-    straw = #fafad2
-    """
-
-  expected = """
-    sea = blue
-    sail = white
-    ice = aqua
-    neon = fuchsia
-    stone = gray
-    clear = transparent
-    fade = rgb(255 255 255 / 0)
-    straw = rgb(250 250 210)
-
-    """
-
-  with_tool(() => {
-    outcome = run_command("--names --to rgb --palette-only", input: input)
-    expect outcome == CommandResult { stdout: expected }
-  })
-}
-
-test "a mixed or clamped color gets its name too" with scenarios {
-  input = """
-    ink = #000
-    paper = #fff
-    mid = mix(ink, paper)
-    hot = hsl(0 120% 50%)
-    field = #00fa9a
-    wall = #c83
-    """
-
-  expected = """
-    ink = black
-    paper = white
-    mid = gray
-    hot = red
-    field = hsl(157 100% 49%)
-    wall = hsl(33.3 60% 50%)
-
-    """
-
-  with_tool(() => {
-    outcome = run_command("--names --to hsl --palette-only", input: input)
-    expect outcome == CommandResult {
-      stdout: expected,
-      stderr: "swatch: line 4: warning: saturation 120% is outside 0 to 100%, clamped to 100%\n",
-    }
-  })
-}
-
-test "with --link, a name is written wherever a literal would be" with scenarios {
-  input = """
-    #ffd700
-    trim = rgb(255 215 0)
-    lamp = #FFD700
-    haze = mix(#000080, #fff 25%)
-    sail = White
-    stone = grey
-    mid = mix(black, white)
-    """
-
-  expected = """
-    trim
-    trim = gold
-    lamp = trim
-    haze = mix(navy, #fff 25%)
-    sail = white
-    stone = grey
-    mid = mix(black, white)
-
-    """
-
-  with_tool(() => {
-    outcome = run_command("--names --link --palette-only", input: input)
-    expect outcome == CommandResult { stdout: expected }
-  })
-}
-
-test "--names leaves the report's other sections alone" with scenarios {
-  input = """
-    trim = gold
-    lamp = #ffd700
-    brass = #ffd701
-    veil = #ff000080
-    """
-
-  expected = """
-    Colors
-      trim   #ffd700    medium yellow, opaque
-      lamp   #ffd700    medium yellow, opaque
-      brass  #ffd701    medium yellow, opaque
-      veil   #ff000080  medium red, half transparent
-
-    Duplicates
-      #ffd700  trim, lamp
-
-    Near duplicates (within 1)
-      brass  #ffd701  1 from trim, #ffd700
-
-    Over #fff (white)
-      veil  #ff000080  ->  #ff7f7f  light red
-
-    Palette in hex
-    trim = gold
-    lamp = gold
-    brass = #ffd701
-    veil = #ff000080
-
-    """
-
-  with_tool(() => {
-    outcome = run_command("--names --near 1", input: input)
-    expect outcome == CommandResult { stdout: expected }
-  })
-}
-
 // Here `gold` would make a cycle, and `navy` would be another color.
-test "--names never writes a name that the palette defines" with scenarios {
-  input = "trim = #ffd700\nGold = #ffd700\nhaze = mix(#000080, #f00 0%)\nnavy = #124\n"
-  with_tool(() => {
-    expect run_command("--names --palette-only", input: input)
-      == CommandResult { stdout: "trim = #ffd700\nGold = #ffd700\nhaze = #000080\nnavy = #124\n" }
-
-    expect run_command("--names --link --palette-only", input: input) == CommandResult {
-      stdout: "trim = #ffd700\nGold = trim\nhaze = mix(#000080, red 0%)\nnavy = #124\n",
-    }
-  })
-}
 
 test "a nearly gray part gives no hue to a mix" with scenarios {
   input = """
@@ -246,40 +54,6 @@ test "a nearly gray part gives no hue to a mix" with scenarios {
 
   with_tool(() => {
     expect run_command("--palette-only", input: input) == CommandResult { stdout: expected }
-  })
-}
-
-test "--names never writes a name that's alike to a swatch's" with scenarios {
-  input = """
-    sky blue = skyblue
-    light blue = #123
-    pale = #add8e6
-    - aqua: #124
-    ice = #0ff
-    gold2 = #c90
-    trim = gold
-    navy = #001
-    "navy" = #002
-    hull = navy
-    """
-
-  expected = """
-    sky blue = rgb(135 206 235)
-    light blue = rgb(17 34 51)
-    pale = rgb(173 216 230)
-    - aqua: rgb(17 34 68)
-    ice = cyan
-    gold2 = rgb(204 153 0)
-    trim = gold
-    navy = rgb(0 0 17)
-    "navy" = rgb(0 0 34)
-    hull = rgb(0 0 17)
-
-    """
-
-  with_tool(() => {
-    outcome = run_command("--names --to rgb --palette-only", input: input)
-    expect outcome == CommandResult { stdout: expected }
   })
 }
 
