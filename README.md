@@ -197,7 +197,7 @@ a color, and that nothing else panics.
 | src/rewriting.tests | Rewrites drawn palettes, and ones with a stray character at each position. |
 | src/linking.tests | Links drawn palettes, and ones with a stray character, with and without `--names`, then reads them back and links them again. Tries every three-line palette of some names that are alike. |
 | src/palette.tests | Puts each of Unicode's signs, spaces and accented Latin letters in a name that's alike to one of CSS's. |
-| src/main.tests | Runs the whole command. It compares each direction mark with a zero-width space, at each position in a palette. |
+| src/command/ | Runs the whole command. It compares each direction mark with a zero-width space, at each position in a palette. |
 | src/words.tests | Pins each edge between two words. |
 | test/reference.py | Compares the whole report on 10,000 random colors and mixes with test/model.py, in each notation and over four backgrounds. |
 | test/cleanup.py | Compares `--link` in each notation, and `--near` at each N, with a slow model on 2,000 crowded swatches. |
