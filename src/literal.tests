@@ -56,6 +56,12 @@ test "a decimal comma isn't taken for the start of an alpha" {
   expect outcome("hsl(30 60% 50,5%)") == "write a decimal with a point, and put / before an alpha"
 }
 
+test "a stray comma gets the hint about decimals, unless the commas and units are as in CSS" {
+  hint = "write a decimal with a point, and put / before an alpha"
+  expect outcome(each("rgb(1, 2, 3, 0,5)", "hsl(30, 60% 50,5%, 1)", "rgb(1%, 2, 3, 4)")) == hint
+  expect outcome(each("rgb(1 2, 3, 0,5)", "hsl(30 60, 50, 0,5)")) == "expected `)`"
+}
+
 // Only rgb() with commas and no percentages is left out. There, rgb(1,5,2,3) is valid CSS.
 test "a color with a decimal comma in any of its numbers is refused" {
   separator = each(" ", ", ", ",")

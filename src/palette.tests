@@ -52,6 +52,17 @@ test "every mistake is reported in line order, with the clamps" {
   ]
 }
 
+test "a line's mistakes come in a fixed order" {
+  expect outcome("gold! = #c90\nGOLD! = mix(nope, gold 120%)\na = mix(a, gold)") == [
+    "2: clamped 120%",
+    `2: "GOLD!" is already defined on line 1`,
+    `2: "gold" is CSS's name, but may mean "gold!" on line 1`,
+    `2: no swatch is named "nope"`,
+    `3: "gold" is CSS's name, but may mean "gold!" on line 1`,
+    "3: this swatch is defined in terms of itself",
+  ]
+}
+
 test "only the swatches on a cycle are blamed for it" {
   expect outcome("user = a\na = mix(b, #fff)\nb = a\nred = red") == [
     "2: this swatch is defined in terms of itself",

@@ -58,3 +58,18 @@ test "joined Windows files are read, whatever each one starts with" {
   expect output_of("--palette-only", input)
     == "// Canyon\nochre = #c83\n// Harbor\nhull = #000080\n\n#124\ntrim = #c83\n"
 }
+
+test "a linked line keeps a name's byte-order mark only where its indent depends on it" {
+  expect_rewrite("--link", [
+    ("#112233", "ink"),
+    (" \u{feff}ink = #123", " \u{feff}ink = #123"),
+    ("#445566", " \u{feff} slate"),
+    (" \u{feff} slate = #456", " \u{feff} slate = #456"),
+  ])
+}
+
+test "a rewrite ends each line with LF, and replaces other control characters" {
+  input = "// old Mac\rtan = #112233\u{2028}trim = tan // \u{1b}[0m\u{202e}\u{85}wall =\u{c}#CC8833"
+  expect output_of("--palette-only", input)
+    == "// old Mac\ntan = #123\ntrim = #123 // \u{fffd}[0m\u{fffd}\nwall = #c83\n"
+}

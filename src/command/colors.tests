@@ -29,3 +29,16 @@ test "a nearly gray part gives no hue to a mix" {
     ("h = mix(#80818080, red)", "h = #d52b2bc0"),
   ])
 }
+
+test "a mix takes the shorter way between its stored hues, and a gray gives none" {
+  expect_rewrite("", [
+    ("a = mix(#f03, #f30)", "a = #f00"),
+    ("b = mix(red, cyan)", "b = #80ff00"),
+    ("c = mix(cyan, red)", "c = #80ff00"),
+    ("d = mix(blue, #808080)", "d = #4040bf"),
+    ("e = mix(#c83, transparent)", "e = #cc883380"),
+    ("f = mix(red, #00f0)", "f = #ff00ff80"),
+    ("g = hsl(400 60% 50%)", "g = #c93"),
+    ("h = mix(hsl(184 20% 50%), hsl(3 20% 50%))", "h = #7d9966"),
+  ])
+}

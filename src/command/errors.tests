@@ -1,5 +1,5 @@
 // A palette's mistakes and clamps.
-import server/scenarios
+import server/scenarios { CommandResult }
 import ./tool { expect_rewrite, refusal, run }
 
 with scenarios
@@ -14,6 +14,15 @@ test "a clamp is a warning" {
 
 test "a palette with a mistake isn't rewritten in part" {
   expect run("", "a = #123\nb = c") == refusal(1, `line 2: error: no swatch is named "c"`)
+}
+
+test "each swatch on a cycle gets an error" {
+  message = "error: this swatch is defined in terms of itself"
+  expect run("--palette-only", "wall = dusk\ndusk = mix(dawn, #124)\ndawn = dusk\n")
+    == CommandResult {
+      exit_code: 1,
+      stderr: "swatch: line 2: {message}\nswatch: line 3: {message}\n",
+    }
 }
 
 test "--link doesn't change an error" {
@@ -44,6 +53,11 @@ test "a name that's alike to a swatch's is an error, in a line or the background
 
   expect run("--over {used}", "{swatch} = #c90\nhaze = #ffffff80\n")
     == refusal(2, "--over: {message}")
+}
+
+test "a decimal comma is an error" {
+  expect run("--palette-only", "ochre = hsl(30 60% 50,5%)\n")
+    == refusal(1, "line 1: error: write a decimal with a point, and put / before an alpha")
 }
 
 test "numbers from 0 to 1 are an error, in a line or the background" {
