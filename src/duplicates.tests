@@ -1,10 +1,8 @@
-import ./palette { Palette, Remark }
+import ./helpers { parsed }
 
 fn grouped_names(lines: [Str]) -> List<Text> {
-  var remarks = List<Remark>()
   text = lines.join("\n")
-  parsed = Palette.parse(text, edit remarks) else return ["a mistake"]
-  groups(parsed.swatches).map(group => group.map(swatch => swatch.label()).join(" "))
+  groups(parsed(text).swatches).map(group => group.map(swatch => swatch.label()).join(" "))
 }
 
 test "a color is the same however it's written" {

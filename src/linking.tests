@@ -1,9 +1,5 @@
+import ./helpers { accepted, expect_faithful, likely_strays, parsed, with_stray_anywhere }
 import ./notation { Notation }
-
-fn parsed(text: Str) -> Palette {
-  var remarks = List<Remark>()
-  Palette.parse(text, edit remarks) else panic("this palette is valid")
-}
 
 fn linked(text: Str, notation: Notation = :hex) -> Text { link(parsed(text), Style { notation }) }
 
@@ -62,19 +58,13 @@ test "only the first named literal is a keeper, and only literals are pointed at
 
 // A palette that's refused has nothing to link.
 fn expect_linking_is_safe(text: Str, notation: Notation = :hex) {
-  var remarks = List<Remark>()
-  before = Palette.parse(text, edit remarks) else return
+  before = accepted(text) else return
   styles = [false, true].map(prefers_names => Style { notation, prefers_names })
   outputs = styles.map(style => link(before, style))
 
   for at, once in outputs {
-    remarks.clear()
-    expect Palette.parse(once, edit remarks)?.swatches == before.swatches and remarks.is_empty()
+    expect_faithful(once, before)
     expect link(parsed(once), styles[at]) == once
-    expect not once.split('\n').any(line => line.starts_with("\u{feff}"))
-    expect once.chars.all(symbol => {
-      symbol is '\t' | '\n' | '\u{200e}' | '\u{200f}' | '\u{61c}' or not symbol.is_unsafe_to_print()
-    })
   }
 
   plain_lines = outputs[0].lines()
@@ -125,17 +115,12 @@ fn expect_safe_with_stray(stray: Str) {
     "#f00\nred=#c00",
   ]
   for sample in samples {
-    for at in 0..=sample.size {
-      expect_linking_is_safe("{sample[..at]}{stray}{sample[at..]}")
-    }
+    for text in with_stray_anywhere(sample, stray) { expect_linking_is_safe(text) }
   }
 }
 
 test "linking is safe with any ASCII character or an odd space anywhere" {
-  codes = List.filled_by(128, code => Char(u8(code)))
-  for stray in codes + "\u{85}\u{a0}\u{61c}\u{200b}\u{200f}\u{2028}\u{202e}\u{3000}".char_list() {
-    expect_safe_with_stray("{stray}")
-  }
+  for stray in likely_strays() { expect_safe_with_stray("{stray}") }
 }
 
 test "linking is safe with any stray character" (stray: Char) { expect_safe_with_stray("{stray}") }
@@ -190,14 +175,10 @@ test "a palette is refused just where a name may mean another line, and any rewr
     }
   }
 
-  var remarks = List<Remark>()
-  found = Palette.parse(text, edit remarks)
+  found = accepted(text)
   expect (found is none) == is_wrong
 
   before = found else return
-  expect reads_back(
-    rewriting.rewrite(before, Style { notation: :rgb, prefers_names: true }),
-    before,
-  )
+  expect_faithful(rewriting.rewrite(before, Style { notation: :rgb, prefers_names: true }), before)
   expect_linking_is_safe(text, :rgb)
 }

@@ -1,4 +1,5 @@
 import unicode
+import ./helpers { accepted, with_stray_anywhere }
 import ./hex
 
 // Returns the swatches' hex digits, followed by the remarks.
@@ -85,17 +86,14 @@ fn chars_where(is_wanted: fn(Char) -> Bool) -> List<Char> {
 }
 
 // Returns none if the palette is refused.
-fn colors_in(text: Str) -> List<Color>? {
-  var remarks = List<Remark>()
-  Palette.parse(text, edit remarks)?.swatches.map(swatch => swatch.color)
-}
+fn colors_in(text: Str) -> List<Color>? { accepted(text)?.swatches.map(swatch => swatch.color) }
 
 // CSS has a tan too, so a name that's missed gives a wrong color and not an error.
 test "a character that can't be seen never changes a color" {
   plain = "tan=#123\ntan"
   for unseen in chars_where(symbol => unicode.is_default_ignorable(symbol)) {
-    for at in 0..=plain.size {
-      found = colors_in("{plain[..at]}{unseen}{plain[at..]}")
+    for text in with_stray_anywhere(plain, "{unseen}") {
+      found = colors_in(text)
       expect found is none or found == colors_in(plain)
     }
   }

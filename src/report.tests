@@ -1,4 +1,4 @@
-import ./palette { Remark }
+import ./helpers { parsed }
 import ./rewriting
 import ./style { Style }
 
@@ -12,11 +12,10 @@ test "a report grows no faster than its palette, whichever part of a line is lon
   )
 
   text = long_line + "\n#1238".repeat(1_000)
-  var remarks = List<Remark>()
-  parsed = Palette.parse(text, edit remarks) else panic("this palette is valid")
+  palette = parsed(text)
 
   // Each six-byte line is described, grouped, blended and rewritten, in under 240 bytes.
   notation = each(Notation.all)
-  rewritten = rewriting.rewrite(parsed, Style { notation })
-  expect write(parsed, notation, Color(0, 0, 0), none, rewritten).size < 40 * text.size
+  rewritten = rewriting.rewrite(palette, Style { notation })
+  expect write(palette, notation, Color(0, 0, 0), none, rewritten).size < 40 * text.size
 }

@@ -1,9 +1,8 @@
+import ./helpers { accepted, expect_faithful, likely_strays, with_stray_anywhere }
 import ./notation { Notation }
-import ./palette { Remark }
 
 fn rewritten(text: Str, notation: Notation = :hex) -> Text? {
-  var remarks = List<Remark>()
-  rewrite(try Palette.parse(text, edit remarks), Style { notation })
+  rewrite(try accepted(text), Style { notation })
 }
 
 table Gap   | typed: Str | kept: Str {
@@ -116,37 +115,18 @@ test rewritten {
   "\u{c}\na \u{c}b =\u{c}#123\u{c}\na b" => " \na  b = #123 \n#123\n"
 }
 
-// Whatever is accepted has to survive a rewrite, or people would replace a palette with a bad one.
-fn expect_refused_or_kept(text: Str) {
-  var remarks = List<Remark>()
-  before = Palette.parse(text, edit remarks) else return
-  new_text = rewrite(before, Style { notation: :hex })
-
-  remarks.clear()
-  after = Palette.parse(new_text, edit remarks)
-  expect after?.swatches == before.swatches and remarks.is_empty()
-  expect after?.lines.size == before.lines.size
-  expect new_text.chars.all(symbol => {
-    symbol is '\t' | '\n' | '\u{200e}' | '\u{200f}' | '\u{61c}' or not symbol.is_unsafe_to_print()
-  })
-}
-
-fn sample_with(stray: Char, at: Int) -> Text {
-  var text = copy sample
-  text.insert(at, "{stray}")
-  text
-}
-
-const sample = "a b = #123 // c\n\n  d: mix(a b 5%, red)\r\nrgb(1 2 3)"
-
-test "a palette with any ASCII character or an odd space anywhere is refused or kept" {
-  codes = List.filled_by(128, code => Char(u8(code)))
-  for stray in codes
-      + "\u{85}\u{a0}\u{61c}\u{200b}\u{200f}\u{2028}\u{202e}\u{3000}\u{feff}".char_list() {
-    for at in 0..=sample.size { expect_refused_or_kept(sample_with(stray, at)) }
+fn expect_refused_or_kept(stray: Char) {
+  sample = "a b = #123 // c\n\n  d: mix(a b 5%, red)\r\nrgb(1 2 3)"
+  for text in with_stray_anywhere(sample, "{stray}") {
+    before = accepted(text) else continue
+    expect_faithful(rewrite(before, Style { notation: :hex }), before)
   }
 }
 
+test "a palette with any ASCII character or an odd space anywhere is refused or kept" {
+  for stray in likely_strays() { expect_refused_or_kept(stray) }
+}
+
 test "a palette with any stray character is refused or kept" (stray: Char) {
-  for at in 0..=sample.size { expect_refused_or_kept(sample_with(stray, at)) }
+  expect_refused_or_kept(stray)
 }

@@ -1,9 +1,7 @@
-import ./palette { Remark }
+import ./helpers { parsed }
 
 fn written(color: Color, notation: Notation, palette_text: Str = "") -> Text {
-  var remarks = List<Remark>()
-  parsed = Palette.parse(palette_text, edit remarks) else panic("this palette is valid")
-  Style { notation, prefers_names: true }.write(color, parsed)
+  Style { notation, prefers_names: true }.write(color, parsed(palette_text))
 }
 
 test "a name is written only if it's shorter, and not on a tie" {

@@ -1,5 +1,6 @@
 // Control characters, direction marks and byte-order marks.
 import server/scenarios { CommandResult }
+import ../helpers { with_stray_anywhere }
 import ./tool { expect_rewrite, output_of, run }
 
 with scenarios
@@ -38,8 +39,7 @@ const marked_samples = [
 test "a direction mark does just what a zero-width space does, wherever it is" {
   sample = marked_samples[each(0..2)]
   options = each("--near 1", "--link --names --palette-only", "--over e\u{200b}x")
-  for at in 0..=sample.size {
-    input = "{sample[..at]}\u{200b}{sample[at..]}"
+  for input in with_stray_anywhere(sample, "\u{200b}") {
     spaced = run(options, input)
     for mark in ["\u{200e}", "\u{200f}", "\u{61c}"] {
       marked = run(options.replace("\u{200b}", mark), input.replace("\u{200b}", mark))
