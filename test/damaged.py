@@ -1,13 +1,12 @@
 #!/usr/bin/env python3
 """Damages good lines in every small way. Each has to be refused, unless a separate grammar says
 that it's still valid, and then it has to have the color that it now says."""
-import os
 import random
 import re
-import subprocess
 from fractions import Fraction as F
 
 from model import mix, read, read_amount
+from program import run
 
 NUMBER = r"[-+]?(?:[0-9]+\.?[0-9]*|\.[0-9]+)"
 AMOUNT = rf"{NUMBER}%?"
@@ -86,12 +85,11 @@ def damaged_copies(text):
             yield text[:at] + piece + text[at + 1:]
 
 
-def run(lines):
+def run_lines(lines):
     """Returns the finished run, and the lines that it gave an error or a warning for."""
     palette = "".join(f"{line}\n" for line in lines)
     palette += "".join(f"{name} = {value}\n" for name, value in NAMED.items())
-    command = [os.environ["PROGRAM"], "--palette-only"]
-    done = subprocess.run(command, input=palette, capture_output=True, encoding="utf-8")
+    done = run(palette, "--palette-only", check=False)
     errors, warnings = (
         [lines[int(number) - 1] for number in re.findall(rf"(?m)^swatch: line (\d+): {kind}", done.stderr)]
         for kind in ("error", "warning")
@@ -109,13 +107,13 @@ valid = [line for line, found in meanings.items() if found]
 wrong = set(meanings) - set(valid)
 assert len(valid) > 1_000 and len(wrong) > 10_000
 
-done, errors, _ = run(list(meanings))
+done, errors, _ = run_lines(list(meanings))
 assert not wrong - set(errors), f"these were guessed at: {sorted(wrong - set(errors))[:9]}"
 assert not set(errors) - wrong, f"these were refused: {sorted(set(errors) - wrong)[:9]}"
 assert (done.returncode, done.stdout) == (1, "")
 assert "\x1b" not in done.stderr
 
-done, _, warnings = run(valid)
+done, _, warnings = run_lines(valid)
 assert done.returncode == 0
 assert warnings == [line for line in valid for _ in meanings[line][1]]
 rewritten = done.stdout.splitlines()

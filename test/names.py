@@ -1,11 +1,10 @@
 #!/usr/bin/env python3
 """Compares --names with a slow reading of its rules, on every color that CSS names."""
-import os
 import random
 import re
-import subprocess
 
 from model import read
+from program import WRITTEN_LITERAL, run
 
 CSS = """
 aliceblue#f0f8ff antiquewhite#faebd7 aqua#00ffff aquamarine#7fffd4 azure#f0ffff beige#f5f5dc
@@ -38,7 +37,6 @@ transparent#0000 turquoise#40e0d0 violet#ee82ee wheat#f5deb3 white#ffffff whites
 yellow#ffff00 yellowgreen#9acd32
 """
 COLORS = {name: read(digits)[0] for name, digits in re.findall(r"([a-z]+)(#\w+)", CSS)}
-LITERAL = r"#[0-9a-f]+|(?:rgb|hsl)\([^)]*\)"
 rng = random.Random(14)
 
 
@@ -75,13 +73,12 @@ def with_names(rewritten, defined):
         names = sorted(name for name in COLORS if COLORS[name] == color and name not in defined)
         return names[0] if names and len(names[0]) < len(found[0]) else found[0]
 
-    return re.sub(LITERAL, shortest, rewritten)
+    return re.sub(WRITTEN_LITERAL, shortest, rewritten)
 
 
-def run(text, notation, *options):
+def sections(text, notation, *options):
     """Returns the report, the rewritten palette and the warnings."""
-    command = [os.environ["PROGRAM"], "--to", notation, "--near", "1", "--over", "#000080", *options]
-    done = subprocess.run(command, input=text, capture_output=True, text=True, check=True)
+    done = run(text, "--to", notation, "--near", "1", "--over", "#000080", *options)
     return *done.stdout.split(f"Palette in {notation}\n"), done.stderr
 
 
@@ -91,10 +88,10 @@ for count in (0, 30, 75, 149):
     palette = random_palette(defined)
     for notation in ("hex", "rgb", "hsl"):
         for link in ([], ["--link"]):
-            report, plain, warnings = run(palette, notation, *link)
+            report, plain, warnings = sections(palette, notation, *link)
             named = with_names(plain, defined)
-            assert run(palette, notation, "--names", *link) == (report, named, warnings)
+            assert sections(palette, notation, "--names", *link) == (report, named, warnings)
             assert all(len(a) <= len(b) for a, b in zip(named.splitlines(), plain.splitlines()))
 
             # The same report means the same names and channels.
-            assert run(named, notation, "--names", *link) == (report, named, "")
+            assert sections(named, notation, "--names", *link) == (report, named, "")

@@ -1,13 +1,12 @@
 #!/usr/bin/env python3
 """Compares all that the built program prints about a random palette with model.py."""
-import os
 import random
 import re
-import subprocess
 from fractions import Fraction as F
 from functools import cache
 
 from model import mix, over, read, read_amount, shade, transparency
+from program import run
 
 rng = random.Random(2)
 
@@ -95,13 +94,12 @@ def check(notation, options, background, background_clamps=()):
             for cells in (re.split(separator, line.strip()) for line in section.splitlines()[1:])
         ]
 
-    command = [os.environ["PROGRAM"], "--to", notation, *options]
-    run = subprocess.run(command, input=palette, capture_output=True, text=True, check=True)
-    described, grouped, blended, rewritten = run.stdout.split("\n\n")
+    done = run(palette, "--to", notation, *options)
+    described, grouped, blended, rewritten = done.stdout.split("\n\n")
 
     warning = r"swatch: (.+): warning: \w+ (\S+) is outside .+"
     expect_rows(
-        [re.fullmatch(warning, line).groups() for line in run.stderr.splitlines()],
+        [re.fullmatch(warning, line).groups() for line in done.stderr.splitlines()],
         warnings + [("--over", value) for value in background_clamps],
     )
     expect_rows(rows(described), [
