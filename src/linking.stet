@@ -1,7 +1,6 @@
 // Rewrites a palette so that changing one swatch still changes those that are made from it.
 import ./color { Color }
 import ./expression { Expression, Operand }
-import ./line { drop_byte_order_marks }
 import ./mixing { whole_mix }
 import ./number
 import ./palette { Palette, Remark, Swatch }
@@ -11,8 +10,13 @@ import ./style { Style }
 pub fn link(palette: Palette, style: Style) -> Text {
   claim reads_back(result, palette)
 
-  values = linked_values(palette, palette.expressions(), style)
-  text = rewriting.with_values(palette, values).split('\n').map(mend_start).join("\n")
+  var values = linked_values(palette, palette.expressions(), style)
+  for at, swatch in palette.swatches {
+    line = palette.lines[swatch.line_number - 1]
+    values[at] = line.drop_or_protect_byte_order_marks(values[at])
+  }
+
+  text = rewriting.with_values(palette, values)
 
   // People replace their palettes with this text, so stopping is better than changing a swatch.
   if not reads_back(text, palette) { panic("a linked palette doesn't read back") }
@@ -100,13 +104,6 @@ pub proof fn names_never_lengthen(palette: Palette, expressions: [Expression], s
       and linked_values(palette, expressions, Style { notation: style.notation }) returns plain {
     every at, value in values { value.size <= plain[at].size }
   }
-}
-
-// A line may be set to a name that begins with a byte-order mark, which a reader would drop. So
-// it's dropped here, unless that would indent the line. Then a space in front keeps the mark.
-fn mend_start(line: Str) -> Text {
-  as_read = drop_byte_order_marks(line)
-  if as_read.size < line.size and as_read.starts_with(" ") { " {line}" } else { as_read }
 }
 
 // Whether the text has the same swatches as the palette, with no mistake and nothing clamped.

@@ -2,12 +2,11 @@
 part proofs/palette
 
 import graph { Graph }
-import unicode
 import ./clamping { Amount, Clamp }
 import ./color { Color }
 import ./css
 import ./expression { Expression, Name, Operand, likeness }
-import ./line { Line, drop_byte_order_marks }
+import ./line { Line, split_lines }
 import ./mixing
 
 pub data Swatch { line_number: Int, name: Text?, color: Color }
@@ -193,20 +192,6 @@ fn Palette.reads_as_css_name(self, text: Str, color: Color) -> Bool {
     and not @positions.has(name.key)
     and not @lookalikes.has(name.key)
     and css_color(name) == color
-}
-
-fn split_lines(text: Str) -> List<Line> {
-  pieces = text.lines().flat_map(piece => unicode.split_where(piece, is_other_line_end))
-  var lines = pieces.map(piece => Line.split(drop_byte_order_marks(piece)))
-
-  // Like a last LF, any other last ending doesn't start another line, and nor do marks after one.
-  if not text.ends_with("\n") and lines.last() == Line.split("") { _ = lines.pop() }
-  lines
-}
-
-// Editors break lines at these as well as at LF, so a comment mustn't swallow what follows one.
-fn is_other_line_end(symbol: Char) -> Bool {
-  symbol is '\r' | '\u{b}' | '\u{85}' | '\u{2028}' | '\u{2029}'
 }
 
 fn read_entry(line: Line, line_number: Int, edit remarks: List<Remark>) -> Entry {

@@ -1,13 +1,12 @@
 // Writes a palette again with all of its colors in one style.
-import ./line { Line }
+import ./line { join_lines }
 import ./palette { Palette }
-import ./printing
 import ./style { Style }
 
 pub fn rewrite(palette: Palette, style: Style) -> Text {
   spec colors = by_line(palette, written_colors(palette, style))
   claim result.bytes == range_list(0, palette.lines.size)
-    .flat_map(at => rewrite_line(palette.lines[at], colors[at]).bytes)
+    .flat_map(at => palette.lines[at].with_value(colors[at]).bytes)
 
   with_values(palette, written_colors(palette, style))
 }
@@ -26,12 +25,9 @@ pub fn with_values(palette: Palette, values: [Text]) -> Text {
 
   spec placed = by_line(palette, values)
   claim result.bytes == range_list(0, palette.lines.size)
-    .flat_map(at => rewrite_line(palette.lines[at], placed[at]).bytes)
+    .flat_map(at => palette.lines[at].with_value(placed[at]).bytes)
 
-  line_values = by_line(palette, values)
-  var text = ""
-  for index, line in palette.lines { text.add(rewrite_line(line, line_values[index])) }
-  text
+  join_lines(palette.lines, by_line(palette, values))
 }
 
 // Returns each line's value, which is empty if it has no swatch.
@@ -47,20 +43,4 @@ fn by_line(palette: Palette, values: [Text]) -> List<Text> {
   var placed: List<Text> = List.filled(palette.lines.size, "")
   for at, swatch in palette.swatches { placed[swatch.line_number - 1] = values[at] }
   placed
-}
-
-fn rewrite_line(line: Line, value: Str) -> Text {
-  claim result.bytes
-    == printable(line.lead).bytes + value.bytes + printable(line.tail).bytes + ['\n']
-
-  "{printable(line.lead)}{value}{printable(line.tail)}\n"
-}
-
-// A form feed is read as a space, so any other stand-in for it would spoil its line.
-fn printable(text: Str) -> Text {
-  printing.replace_unsafe(text, symbol => match symbol {
-    '\t' => "\t"
-    '\u{c}' => " "
-    else => "\u{fffd}"
-  })
 }
