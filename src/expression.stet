@@ -1,15 +1,11 @@
 // What a swatch is set to: a color, a name, or a mix of two of those.
 import scan { Scanner }
-import text_search
-import unicode
 import ./clamping { Amount, Clamp }
 import ./color { Color }
 import ./literal
 import ./mixing { Share, whole_mix }
+import ./naming { Name }
 import ./printing
-
-// Two names are the same if their keys are.
-pub data Name { text: Text, key: Text }
 
 pub type Operand = color(Color) | name(Name)
 
@@ -29,6 +25,12 @@ pub fn parse(text: Str, edit clamps: List<Clamp>) -> Expression {
 
   expect_end(edit input, "color")
   expression
+}
+
+// As `parse`, for a caller that needs neither the clamps nor the error.
+pub fn expression_in(text: Str) -> Expression? {
+  var clamps = List<Clamp>()
+  some(parse(text, edit clamps)) catch _ { none }
 }
 
 pub fn parse_name(text: Str) -> Name {
@@ -105,24 +107,9 @@ fn eat_name(edit input: Scanner) -> Name? {
   }
 
   text = words.join(" ")
-  key = key_of(text)
+  key = naming.key_of(text)
   if key.is_empty() { return none }
   Name { text, key }
-}
-
-// Pasted text brings characters that nobody can see. If they counted, a name could miss its own
-// swatch and get CSS's color.
-fn key_of(name: Str) -> Text {
-  visible = unicode.split_where(name, symbol => unicode.is_default_ignorable(symbol)).join("")
-  unicode.name_key(unicode.words(visible).join(" "))
-}
-
-// Two names are alike if this is the same for their keys. Each of CSS's names is its own likeness.
-pub fn likeness(key: Str) -> Text {
-  folded = text_search.fold(key)
-  unicode
-    .split_where(folded, symbol => not (unicode.is_letter(symbol) or unicode.is_digit(symbol)))
-    .join("")
 }
 
 fn is_name_char(symbol: Char) -> Bool {

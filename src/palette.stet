@@ -5,9 +5,10 @@ import graph { Graph }
 import ./clamping { Amount, Clamp }
 import ./color { Color }
 import ./css
-import ./expression { Expression, Name, Operand, likeness }
+import ./expression { Expression, Operand, expression_in }
 import ./line { Line, split_lines }
 import ./mixing
+import ./naming { Name, NameIndex, is_alike_to_another }
 
 pub data Swatch { line_number: Int, name: Text?, color: Color }
 
@@ -16,19 +17,13 @@ pub fn Swatch.label(self) -> Text { @name else "(line {@line_number})" }
 pub type Palette {
   pub readonly lines: List<Line>,
   pub readonly swatches: List<Swatch>,
-  positions: Map<Text, Int>,  // This finds a swatch by its name's key.
-  lookalikes: Lookalikes,
+  names: NameIndex,
 }
   // No two swatches share a line.
   claim every at, swatch in @swatches {
     1 <= swatch.line_number <= @lines.size
       and every earlier in @swatches[..at] { earlier.line_number < swatch.line_number }
   }
-
-  claim lists_lookalikes(@lookalikes, @positions)
-
-// For each of CSS's names, the positions of the swatches whose names are alike to it.
-type Lookalikes = Map<Text, List<Int>>
 
 pub type Finding = clamped(Clamp) | mistake(Text)
 pub data Remark { line_number: Int, finding: Finding }
@@ -61,7 +56,7 @@ pub fn Palette.parse(text: Str, edit remarks: List<Remark>) -> Palette? {
 
   // A name stands only for the swatch that has it.
   claim if result is some(parsed) {
-    every key, at in parsed.positions {
+    every key, at in parsed.names.positions {
       0 <= at < parsed.swatches.size
         and name_on(parsed.lines[parsed.swatches[at].line_number - 1])?.key == key
     }
@@ -70,42 +65,40 @@ pub fn Palette.parse(text: Str, edit remarks: List<Remark>) -> Palette? {
   // No line gets CSS's color for a name that's alike to another swatch's.
   claim if result is some(parsed) {
     every at, swatch in parsed.swatches {
-      not parsed.has_near_miss(parsed.lines[swatch.line_number - 1].value, own: at)
+      not parsed.uses_alike_name(parsed.lines[swatch.line_number - 1].value, own: at)
     }
   }
 
   lines = split_lines(text)
-  var entries = List<Entry>(), positions = Map<Text, Int>()
+  var entries = List<Entry>(), names = NameIndex()
   for index, line in lines {
     invariant reports_every_clamp(remarks)
     invariant entries.map(entry => entry.line_number - 1)
       == range_list(0, index).filter(at => lines[at].has_swatch())
-    invariant are_read_from(entries, lines) and finds_only_its_own(positions, entries)
+    invariant are_read_from(entries, lines) and finds_only_its_own(names.positions, entries)
     invariant every at, entry in entries {
       entry.line_number <= index
         and every earlier in entries[..at] { earlier.line_number < entry.line_number }
     }
 
-    invariant has_mistake(remarks) or finds_every_name(positions, entries, lines)
+    invariant has_mistake(remarks) or finds_every_name(names.positions, entries, lines)
 
     if not line.has_swatch() { continue }
 
     entry = read_entry(line, index + 1, edit remarks)
     if entry.name is some(name) {
-      if positions.get(name.key) is some(first) {
+      if names.position_of(name) is some(first) {
         first_line = entries[first].line_number
         remarks.push(entry.mistake("\"{name.text}\" is already defined on line {first_line}"))
       } else {
-        positions[name.key] = entries.size
+        names.add(name, entries.size, entry.line_number)
       }
     }
 
     entries.push(entry)
   }
 
-  lookalikes = find_lookalikes(positions)
-  remarks.append(near_misses(entries, positions, lookalikes))
-  resolved = resolve(entries, positions, edit remarks)
+  resolved = resolve(entries, names, edit remarks)
   remarks.sort_by(remark => remark.line_number)
   if remarks.any(remark => remark.finding is :mistake(_)) { return none }
 
@@ -116,8 +109,8 @@ pub fn Palette.parse(text: Str, edit remarks: List<Remark>) -> Palette? {
   })
 
   prove resolved == swatches.map(swatch => some(swatch.color))
-  prove finds_every_name(positions, entries, lines)
-  Palette { lines, swatches, positions, lookalikes }
+  prove finds_every_name(names.positions, entries, lines)
+  Palette { lines, swatches, names }
 }
 
 // Works out a color that's given outside the palette, and may use its names.
@@ -126,33 +119,28 @@ pub fn Palette.evaluate(self, text: Str, edit clamps: List<Clamp>) -> Color {
 
   claim every Amount.within(_, _, recorded) returned _ { recorded.is_prefix_of(clamps) }
   claim if succeeds {
-    @color_said_by(text) == result and not @has_near_miss(text, own: none)
+    @color_said_by(text) == result and not @uses_alike_name(text, own: none)
   }
 
   claim if fails {
-    @color_said_by(text) is none or @has_near_miss(text, own: none)
+    @color_said_by(text) is none or @uses_alike_name(text, own: none)
   }
 
   parsed = expression.parse(text, edit clamps) catch e { fail BadColor { message: e.message } }
-  if unknown_names(parsed, @positions).first() is some(message) { fail BadColor { message } }
-  for name in parsed.names() {
-    if missed_swatch(name, @positions, @lookalikes, own: none) is some(at) {
-      missed = @swatches[at]
-      fail BadColor { message: near_miss_message(name, missed.label(), missed.line_number) }
-    }
-  }
+  used = parsed.names()
+  errors = @names.unknown_name_errors(used) + @names.alike_name_errors(used, own: none)
+  if errors.first() is some(message) { fail BadColor { message } }
 
   prove expression_in(text) == parsed
   prove every name: Name {
-    if @positions.get(name.key) is some(at) and 0 <= at < @swatches.size {
-      operand_meaning(:name(name), @positions, @swatches.map(swatch => some(swatch.color)))
+    if @names.positions.get(name.key) is some(at) and 0 <= at < @swatches.size {
+      operand_meaning(:name(name), @names.positions, @swatches.map(swatch => some(swatch.color)))
         == @swatches[at].color
     }
   }
 
-  parsed.evaluate(name => {
-    if @positions.get(name.key) is some(at) { @swatches[at].color } else { css_color(name) }
-  }) else panic("every name was just found")
+  parsed.evaluate(name => @names.color_of(name, at => @swatches[at].color))
+    else panic("every name was just found")
 }
 
 // Returns what each swatch is set to. Keeping these from `parse` would slow down every run.
@@ -169,7 +157,7 @@ pub fn Palette.expressions(self) -> List<Expression> {
 
 // Spells a name as its swatch does. One of CSS's is in lower case.
 pub fn Palette.spelling(self, name: Name) -> Text {
-  if @positions.get(name.key) is some(at) { @swatches[at].label() } else { name.key }
+  if @names.position_of(name) is some(at) { @swatches[at].label() } else { name.key }
 }
 
 // Returns the first of CSS's names for this color that isn't alike to a swatch's.
@@ -178,20 +166,19 @@ pub fn Palette.css_name(self, color: Color) -> Text? {
 
   // It never ties a swatch to another, or to itself.
   claim if result is some(text) {
-    expression_in(text) is some(:single(:name(name))) and not @positions.has(name.key)
+    expression_in(text) is some(:single(:name(name))) and not @names.positions.has(name.key)
   }
 
   // Nor is it an error on any line.
-  claim if result is some(text) { not @has_near_miss(text, own: none) }
+  claim if result is some(text) { not @uses_alike_name(text, own: none) }
 
   css.names_of(color).first_where(text => @reads_as_css_name(text, color))
 }
 
 fn Palette.reads_as_css_name(self, text: Str, color: Color) -> Bool {
   expression_in(text) is some(:single(:name(name)))
-    and not @positions.has(name.key)
-    and not @lookalikes.has(name.key)
-    and css_color(name) == color
+    and @names.leaves_free(name)
+    and name.css_color() == color
 }
 
 fn read_entry(line: Line, line_number: Int, edit remarks: List<Remark>) -> Entry {
@@ -228,103 +215,34 @@ fn Entry.mistake(self, message: Str) -> Remark {
 fn Entry.references(self) -> List<Name> { @expression?.names() else [] }
 
 // Returns each entry's color, or none if it has a mistake or depends on one that does.
-fn resolve(
-  entries: [Entry],
-  positions: Map<Text, Int>,
-  edit remarks: List<Remark>,
-) -> List<Color?> {
+fn resolve(entries: [Entry], names: NameIndex, edit remarks: List<Remark>) -> List<Color?> {
   claim (old remarks).is_prefix_of(remarks)
-  claim result.size == entries.size and agree(entries, positions, result)
+  claim result.size == entries.size and agree(entries, names.positions, result)
 
   needs = Graph.of(entries, (edges, entry) => {
-    edges.add_all(entry.references().filter_map(name => positions.get(name.key)))
+    edges.add_all(entry.references().filter_map(name => names.position_of(name)))
   })
 
   cycles = needs.cycles()
   var resolved: List<Color?> = List.filled(entries.size, none)
   for at in needs.postorder(List.filled_by(entries.size, index => index)) {
-    invariant resolved.size == entries.size and agree(entries, positions, resolved)
+    invariant resolved.size == entries.size and agree(entries, names.positions, resolved)
 
     entry = entries[at]
     parsed = entry.expression else continue
-    for message in unknown_names(parsed, positions) { remarks.push(entry.mistake(message)) }
+    used = parsed.names()
+    errors = names.alike_name_errors(used, own: at) + names.unknown_name_errors(used)
+    for message in errors { remarks.push(entry.mistake(message)) }
 
     if cycles[at] is not none {
       remarks.push(entry.mistake("this swatch is defined in terms of itself"))
-    } else {
-      resolved[at] = parsed.evaluate(name => {
-        if positions.get(name.key) is some(other) { resolved[other] } else { css_color(name) }
-      })
+    } else if errors.is_empty() {
+      resolved[at] = parsed.evaluate(name => names.color_of(name, other => resolved[other]))
     }
   }
 
   resolved
 }
-
-// Returns a message for each name that's neither the palette's nor CSS's.
-fn unknown_names(parsed: Expression, positions: Map<Text, Int>) -> List<Text> {
-  unknown = parsed.names().filter(name => not positions.has(name.key) and css_color(name) is none)
-  unknown.map(name => "no swatch is named \"{name.text}\"")
-}
-
-fn find_lookalikes(positions: Map<Text, Int>) -> Lookalikes {
-  claim lists_lookalikes(result, positions)
-
-  var lookalikes = Lookalikes()
-  for key, at in positions {
-    invariant lists_only_lookalikes(lookalikes, positions)
-    invariant every done, done_at in positions {
-      _rest.has(done) or is_listed_if_alike(done, done_at, lookalikes)
-    }
-
-    alike = likeness(key)
-    if css.color_named(alike) is not none { lookalikes.get_or_insert(alike, []).push(at) }
-  }
-
-  lookalikes
-}
-
-// If a name would get CSS's color, returns the first swatch that it may have been meant for. The
-// swatch that uses it, at `own`, doesn't count, so that `sky blue = skyblue` is fine.
-fn missed_swatch(name: Name, positions: Map<Text, Int>, lookalikes: Lookalikes, own: Int?) -> Int? {
-  proved require lists_lookalikes(lookalikes, positions)
-
-  claim (result is not none) == is_near_miss(name, positions, own)
-
-  alike = try lookalikes.get(name.key)
-  if positions.has(name.key) { return none }
-  alike.first_where(at => at != own)
-}
-
-fn near_misses(
-  entries: [Entry],
-  positions: Map<Text, Int>,
-  lookalikes: Lookalikes,
-) -> List<Remark> {
-  proved require lists_lookalikes(lookalikes, positions)
-
-  claim has_mistake(result) or have_no_near_miss(entries, positions)
-
-  // Most palettes have none, and needn't have their names listed again.
-  if lookalikes.is_empty() { return [] }
-
-  var remarks = List<Remark>()
-  for own, entry in entries {
-    for name in entry.references() {
-      missed = entries[missed_swatch(name, positions, lookalikes, own) else continue]
-      missed_name = missed.name else panic("a lookalike was found by its name")
-      remarks.push(entry.mistake(near_miss_message(name, missed_name.text, missed.line_number)))
-    }
-  }
-
-  remarks
-}
-
-fn near_miss_message(used: Name, swatch_name: Str, line_number: Int) -> Text {
-  "\"{used.text}\" is CSS's name, but may mean \"{swatch_name}\" on line {line_number}"
-}
-
-fn css_color(name: Name) -> Color? { css.color_named(name.key) }
 
 // Whether there's a remark for each clamp that has been recorded so far, at any depth.
 spec fn reports_every_clamp(remarks: [Remark]) -> Bool {
@@ -349,26 +267,22 @@ spec fn Palette.has_as_written(self, at: Int, line: Line) -> Bool {
   is_named = if line.name() is none {
     swatch.name is none
   } else {
-    name_on(line) is some(name) and swatch.name == name.text and @positions.get(name.key) == at
+    name_on(line) is some(name)
+      and swatch.name == name.text
+      and @names.positions.get(name.key) == at
   }
 
   is_named and @color_said_by(line.value) == swatch.color
 }
 
 pub spec fn Palette.color_said_by(self, text: Str) -> Color? {
-  meaning(try expression_in(text), @positions, @swatches.map(swatch => some(swatch.color)))
+  meaning(try expression_in(text), @names.positions, @swatches.map(swatch => some(swatch.color)))
 }
 
 // Whether the text uses one of CSS's names that's alike to a swatch's, other than the one at `own`.
-spec fn Palette.has_near_miss(self, text: Str, own: Int?) -> Bool {
+spec fn Palette.uses_alike_name(self, text: Str, own: Int?) -> Bool {
   expression_in(text) is some(parsed)
-    and any name in parsed.names() { is_near_miss(name, @positions, own) }
-}
-
-spec fn is_near_miss(name: Name, positions: Map<Text, Int>, own: Int?) -> Bool {
-  css_color(name) is not none
-    and not positions.has(name.key)
-    and any key, at in positions { at != own and likeness(key) == name.key }
+    and any name in parsed.names() { is_alike_to_another(name, @names.positions, own) }
 }
 
 spec fn meaning(parsed: Expression, positions: Map<Text, Int>, known: [Color?]) -> Color? {
@@ -388,17 +302,12 @@ spec fn operand_meaning(operand: Operand, positions: Map<Text, Int>, known: [Col
     :name(name) => if positions.get(name.key) is some(at) {
       try known.get(at)
     } else {
-      css_color(name)
+      name.css_color()
     }
   }
 }
 
-// Claims use these two, since they can't make a call that fails or that edits its argument.
+// Only claims use this, since they can't make a call that fails.
 fn name_on(line: Line) -> Name? {
   some(expression.parse_name(try line.name())) catch _ { none }
-}
-
-fn expression_in(text: Str) -> Expression? {
-  var clamps = List<Clamp>()
-  some(expression.parse(text, edit clamps)) catch _ { none }
 }
