@@ -1,5 +1,6 @@
 // What the tests of several modules share.
-import ./palette { Palette, Remark }
+import ./palette { Palette }
+import ./remark { Remark }
 
 // Returns none if the palette is refused.
 pub fn accepted(text: Str) -> Palette? {

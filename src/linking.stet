@@ -3,7 +3,8 @@ import ./color { Color }
 import ./expression { Expression, Operand }
 import ./mixing { whole_mix }
 import ./number
-import ./palette { Palette, Remark, Swatch }
+import ./palette { Palette, Swatch }
+import ./remark { Remark }
 import ./rewriting
 import ./style { Style }
 

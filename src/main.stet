@@ -8,8 +8,9 @@ import ./color { Color }
 import ./linking
 import ./near { Reach }
 import ./notation { Notation }
-import ./palette { Palette, Remark }
+import ./palette { Palette }
 import ./printing
+import ./remark { Remark }
 import ./report
 import ./rewriting
 import ./style { Style }

@@ -1,14 +1,13 @@
-// Reads a palette, and resolves the names in it.
-part proofs/palette
-
-import graph { Graph }
+// A palette that has been read without a mistake: its lines, its swatches and their names.
 import ./clamping { Amount, Clamp }
 import ./color { Color }
 import ./css
-import ./expression { Expression, Operand, expression_in }
+import ./entry { finds_every_name, name_on, read_entries, swatch_lines }
+import ./expression { Expression, expression_in }
 import ./line { Line, split_lines }
-import ./mixing
 import ./naming { Name, NameIndex, is_alike_to_another }
+import ./remark { Remark, has_mistake, reports_every_clamp }
+import ./resolving { meaning, operand_meaning, resolve }
 
 pub data Swatch { line_number: Int, name: Text?, color: Color }
 
@@ -25,14 +24,7 @@ pub type Palette {
       and every earlier in @swatches[..at] { earlier.line_number < swatch.line_number }
   }
 
-pub type Finding = clamped(Clamp) | mistake(Text)
-pub data Remark { line_number: Int, finding: Finding }
-
 pub data BadColor { message: Text }
-
-// A swatch that isn't resolved yet. If its expression couldn't be read, it still holds its name,
-// so that a line which uses it isn't blamed as well.
-data Entry { line_number: Int, name: Name? = none, expression: Expression? = none }
 
 // Adds a remark for each clamp and each mistake, and returns none if there's a mistake.
 pub fn Palette.parse(text: Str, edit remarks: List<Remark>) -> Palette? {
@@ -70,34 +62,7 @@ pub fn Palette.parse(text: Str, edit remarks: List<Remark>) -> Palette? {
   }
 
   lines = split_lines(text)
-  var entries = List<Entry>(), names = NameIndex()
-  for index, line in lines {
-    invariant reports_every_clamp(remarks)
-    invariant entries.map(entry => entry.line_number - 1)
-      == range_list(0, index).filter(at => lines[at].has_swatch())
-    invariant are_read_from(entries, lines) and finds_only_its_own(names.positions, entries)
-    invariant every at, entry in entries {
-      entry.line_number <= index
-        and every earlier in entries[..at] { earlier.line_number < entry.line_number }
-    }
-
-    invariant has_mistake(remarks) or finds_every_name(names.positions, entries, lines)
-
-    if not line.has_swatch() { continue }
-
-    entry = read_entry(line, index + 1, edit remarks)
-    if entry.name is some(name) {
-      if names.position_of(name) is some(first) {
-        first_line = entries[first].line_number
-        remarks.push(entry.mistake("\"{name.text}\" is already defined on line {first_line}"))
-      } else {
-        names.add(name, entries.size, entry.line_number)
-      }
-    }
-
-    entries.push(entry)
-  }
-
+  (entries, names) = read_entries(lines, edit remarks)
   resolved = resolve(entries, names, edit remarks)
   remarks.sort_by(remark => remark.line_number)
   if remarks.any(remark => remark.finding is :mistake(_)) { return none }
@@ -181,86 +146,6 @@ fn Palette.reads_as_css_name(self, text: Str, color: Color) -> Bool {
     and name.css_color() == color
 }
 
-fn read_entry(line: Line, line_number: Int, edit remarks: List<Remark>) -> Entry {
-  claim result.line_number == line_number and is_read_from(result, line)
-  claim if line.name() is not none and result.name is none { has_mistake(remarks) }
-  claim (old remarks).is_prefix_of(remarks)
-  claim every Amount.within(_, _, recorded) returned _ {
-    every clamp in recorded {
-      remarks.has(Remark { line_number, finding: :clamped(clamp) })
-    }
-  }
-
-  var entry = Entry { line_number }, clamps = List<Clamp>()
-  if line.name() is some(written) {
-    entry.name = some(expression.parse_name(written)) catch e {
-      remarks.push(entry.mistake(e.message))
-      none
-    }
-  }
-
-  entry.expression = some(expression.parse(line.value, edit clamps)) catch e {
-    remarks.push(entry.mistake(e.message))
-    none
-  }
-
-  remarks.append(clamps.map(clamp => Remark { line_number, finding: :clamped(clamp) }))
-  entry
-}
-
-fn Entry.mistake(self, message: Str) -> Remark {
-  Remark { line_number: @line_number, finding: :mistake(message) }
-}
-
-fn Entry.references(self) -> List<Name> { @expression?.names() else [] }
-
-// Returns each entry's color, or none if it has a mistake or depends on one that does.
-fn resolve(entries: [Entry], names: NameIndex, edit remarks: List<Remark>) -> List<Color?> {
-  claim (old remarks).is_prefix_of(remarks)
-  claim result.size == entries.size and agree(entries, names.positions, result)
-
-  needs = Graph.of(entries, (edges, entry) => {
-    edges.add_all(entry.references().filter_map(name => names.position_of(name)))
-  })
-
-  cycles = needs.cycles()
-  var resolved: List<Color?> = List.filled(entries.size, none)
-  for at in needs.postorder(List.filled_by(entries.size, index => index)) {
-    invariant resolved.size == entries.size and agree(entries, names.positions, resolved)
-
-    entry = entries[at]
-    parsed = entry.expression else continue
-    used = parsed.names()
-    errors = names.alike_name_errors(used, own: at) + names.unknown_name_errors(used)
-    for message in errors { remarks.push(entry.mistake(message)) }
-
-    if cycles[at] is not none {
-      remarks.push(entry.mistake("this swatch is defined in terms of itself"))
-    } else if errors.is_empty() {
-      resolved[at] = parsed.evaluate(name => names.color_of(name, other => resolved[other]))
-    }
-  }
-
-  resolved
-}
-
-// Whether there's a remark for each clamp that has been recorded so far, at any depth.
-spec fn reports_every_clamp(remarks: [Remark]) -> Bool {
-  every Amount.within(_, _, recorded) returned _ {
-    every clamp in recorded {
-      any remark in remarks { remark.finding == :clamped(clamp) }
-    }
-  }
-}
-
-spec fn has_mistake(remarks: [Remark]) -> Bool {
-  any remark in remarks { remark.finding is :mistake(_) }
-}
-
-spec fn swatch_lines(lines: [Line]) -> [Int] {
-  range_list(0, lines.size).filter(at => lines[at].has_swatch())
-}
-
 // Whether a swatch has its line's name, is found by it, and has the color that its line says.
 spec fn Palette.has_as_written(self, at: Int, line: Line) -> Bool {
   swatch = @swatches.get(at) else return false
@@ -283,31 +168,4 @@ pub spec fn Palette.color_said_by(self, text: Str) -> Color? {
 spec fn Palette.uses_alike_name(self, text: Str, own: Int?) -> Bool {
   expression_in(text) is some(parsed)
     and any name in parsed.names() { is_alike_to_another(name, @names.positions, own) }
-}
-
-spec fn meaning(parsed: Expression, positions: Map<Text, Int>, known: [Color?]) -> Color? {
-  match parsed {
-    :single(operand) => operand_meaning(operand, positions, known)
-    :mix(first, second, share) => mixing.mix(
-      try operand_meaning(first, positions, known),
-      try operand_meaning(second, positions, known),
-      share,
-    )
-  }
-}
-
-spec fn operand_meaning(operand: Operand, positions: Map<Text, Int>, known: [Color?]) -> Color? {
-  match operand {
-    :color(color) => color
-    :name(name) => if positions.get(name.key) is some(at) {
-      try known.get(at)
-    } else {
-      name.css_color()
-    }
-  }
-}
-
-// Only claims use this, since they can't make a call that fails.
-fn name_on(line: Line) -> Name? {
-  some(expression.parse_name(try line.name())) catch _ { none }
 }
