@@ -42,6 +42,10 @@ pub fn NameIndex.new() -> NameIndex { NameIndex { positions: Map(), alike_swatch
 pub fn NameIndex.add(edit self, name: Name, at: Int, line_number: Int) {
   proved require not @positions.has(name.key)
 
+  claim every key: Text {
+    @positions.get(key) == if key == name.key { some(at) } else { (old @positions).get(key) }
+  }
+
   @positions[name.key] = at
   css_name = alike_key(name.key)
   if css.color_named(css_name) is not none {
@@ -73,10 +77,21 @@ pub fn NameIndex.unknown_name_errors(self, used: [Name]) -> List<Text> {
 pub fn NameIndex.alike_name_errors(self, used: [Name], own: Int?) -> List<Text> {
   claim result.is_empty() == every name in used { not is_alike_to_another(name, @positions, own) }
 
-  used.filter_map(name => {
-    swatch = try @alike_swatch(name, own)
-    "\"{name.text}\" is CSS's name, but may mean \"{swatch.name}\" on line {swatch.line_number}"
-  })
+  // Most palettes have no such swatch, and needn't have their names looked up again.
+  if @alike_swatches.is_empty() { return [] }
+
+  var errors = List<Text>()
+  for at, name in used {
+    invariant errors.is_empty()
+      == every earlier in used[..at] { not is_alike_to_another(earlier, @positions, own) }
+
+    swatch = @alike_swatch(name, own) else continue
+    errors.push(
+      "\"{name.text}\" is CSS's name, but may mean \"{swatch.name}\" on line {swatch.line_number}"
+    )
+  }
+
+  errors
 }
 
 fn NameIndex.alike_swatch(self, name: Name, own: Int?) -> read AlikeSwatch? {
@@ -89,6 +104,7 @@ fn NameIndex.alike_swatch(self, name: Name, own: Int?) -> read AlikeSwatch? {
 
 // Whether a name would get CSS's color, though it's alike to that of a swatch that isn't at `own`.
 pub spec fn is_alike_to_another(name: Name, positions: Map<Text, Int>, own: Int?) -> Bool {
+  opaque
   name.css_color() is not none
     and not positions.has(name.key)
     and any key, at in positions { at != own and alike_key(key) == name.key }

@@ -11,6 +11,7 @@ import ./remark { Remark }
 pub fn resolve(entries: [Entry], names: NameIndex, edit remarks: List<Remark>) -> List<Color?> {
   claim (old remarks).is_prefix_of(remarks)
   claim result.size == entries.size and agree(entries, names.positions, result)
+  claim avoid_alike_names(entries, names.positions, result)
 
   needs = Graph.of(entries, (edges, entry) => {
     used = entry.expression?.names() else []
@@ -21,16 +22,19 @@ pub fn resolve(entries: [Entry], names: NameIndex, edit remarks: List<Remark>) -
   var resolved: List<Color?> = List.filled(entries.size, none)
   for at in needs.postorder(List.filled_by(entries.size, index => index)) {
     invariant resolved.size == entries.size and agree(entries, names.positions, resolved)
+    invariant avoid_alike_names(entries, names.positions, resolved)
 
     entry = entries[at]
     parsed = entry.expression else continue
     used = parsed.names()
-    errors = names.alike_name_errors(used, own: at) + names.unknown_name_errors(used)
-    for message in errors { remarks.push(entry.mistake(message)) }
+    alike_errors = names.alike_name_errors(used, own: at)
+    for message in alike_errors { remarks.push(entry.mistake(message)) }
+    for message in names.unknown_name_errors(used) { remarks.push(entry.mistake(message)) }
 
     if cycles[at] is not none {
       remarks.push(entry.mistake("this swatch is defined in terms of itself"))
-    } else if errors.is_empty() {
+    } else if alike_errors.is_empty() {
+      prove every name in used { not is_alike_to_another(name, names.positions, own: at) }
       resolved[at] = parsed.evaluate(name => names.color_of(name, other => resolved[other]))
     }
   }
@@ -38,14 +42,20 @@ pub fn resolve(entries: [Entry], names: NameIndex, edit remarks: List<Remark>) -
   resolved
 }
 
-// Whether each color that's resolved so far is what its entry says, given the others, and uses
-// none of CSS's names that's alike to another swatch's.
-pub spec fn agree(entries: [Entry], positions: Map<Text, Int>, resolved: [Color?]) -> Bool {
+// Whether each color that's resolved so far is what its entry says, given the others.
+spec fn agree(entries: [Entry], positions: Map<Text, Int>, resolved: [Color?]) -> Bool {
   every at, entry in entries {
     if resolved.get(at) is some(some(color)) {
-      entry.expression is some(parsed)
-        and meaning(parsed, positions, resolved) == color
-        and every name in parsed.names() { not is_alike_to_another(name, positions, own: at) }
+      entry.expression is some(parsed) and meaning(parsed, positions, resolved) == color
+    }
+  }
+}
+
+// Whether no entry that's resolved so far uses one of CSS's names that's alike to another's.
+spec fn avoid_alike_names(entries: [Entry], positions: Map<Text, Int>, resolved: [Color?]) -> Bool {
+  every at, entry in entries {
+    if resolved.get(at) is some(some(_)) and entry.expression is some(parsed) {
+      every name in parsed.names() { not is_alike_to_another(name, positions, own: at) }
     }
   }
 }
