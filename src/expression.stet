@@ -81,7 +81,7 @@ fn read_mix(edit input: Scanner, edit clamps: List<Clamp>) -> Expression {
 
 fn eat_share(edit input: Scanner, edit clamps: List<Clamp>) -> Share? {
   if not literal.peek_word(input).ends_with("%") { return none }
-  literal.read_amount(edit input, "share", :percent, edit clamps).part
+  literal.read_amount(edit input, "share", :percent, edit clamps).kept.part
 }
 
 fn read_operand(edit input: Scanner, edit clamps: List<Clamp>) -> Operand {

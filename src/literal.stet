@@ -1,4 +1,9 @@
-// Reads a color that's spelled out in hex, rgb() or hsl().
+// Reads a color that's spelled out in hex, rgb() or hsl(). What's in square brackets is optional:
+//
+//     rgb(red [,] green [,] blue [/ alpha])
+//     hsl(hue [,] saturation [,] lightness [/ alpha])
+//
+// In CSS's comma form, a comma takes the slash's place.
 import scan { Scanner }
 import ./clamping { Amount, Clamp, Scale }
 import ./color { Color, opaque }
@@ -10,6 +15,9 @@ import ./number
 pub const full_turn = 360 * number.one
 
 const word_ends = ascii_set(" \t,/()")
+
+// An amount as it was written, and the fraction of its scale that it comes to once it's clamped.
+pub data Reading { amount: Amount, kept: Fraction }
 
 // Consumes everything up to the next space or punctuation, so that a message can quote it whole.
 pub fn next_word(edit input: Scanner) -> Str {
@@ -42,70 +50,69 @@ pub fn eat(edit input: Scanner, edit clamps: List<Clamp>) -> Color? {
 }
 
 fn read_rgb(edit input: Scanner, edit clamps: List<Clamp>) -> Color {
-  allows_comma = allows_comma_before_alpha(input, first_amount: 0)
-  written_red = peek_word(input)
-  red = read_amount(edit input, "red", :byte, edit clamps).to_byte()
-  _ = input.eat_token(",")
-  written_green = peek_word(input)
-  green = read_amount(edit input, "green", :byte, edit clamps).to_byte()
-  _ = input.eat_token(",")
-  written_blue = peek_word(input)
-  blue = read_amount(edit input, "blue", :byte, edit clamps).to_byte()
-  alpha = read_alpha_and_close(edit input, allows_comma, edit clamps)
-  refuse_proportions(input, [written_red, written_green, written_blue])
-  Color { red, green, blue, alpha }
+  start = input
+  red = read_amount(edit input, "red", :byte, edit clamps)
+  green = read_next_amount(edit input, "green", :byte, edit clamps)
+  blue = read_next_amount(edit input, "blue", :byte, edit clamps)
+  alpha = read_ending(edit input, start, [red.amount, green.amount, blue.amount], edit clamps)
+  Color(red.kept.to_byte(), green.kept.to_byte(), blue.kept.to_byte(), alpha)
 }
 
 fn read_hsl(edit input: Scanner, edit clamps: List<Clamp>) -> Color {
-  allows_comma = allows_comma_before_alpha(input, first_amount: 1)
+  start = input
   hue = read_hue(edit input)
-  _ = input.eat_token(",")
-  written_saturation = peek_word(input)
-  saturation = read_amount(edit input, "saturation", :percent, edit clamps)
-  _ = input.eat_token(",")
-  written_lightness = peek_word(input)
-  lightness = read_amount(edit input, "lightness", :percent, edit clamps)
-  alpha = read_alpha_and_close(edit input, allows_comma, edit clamps)
-  refuse_proportions(input, [written_saturation, written_lightness])
-  Hsl { hue, saturation, lightness }.to_color(alpha)
+  saturation = read_next_amount(edit input, "saturation", :percent, edit clamps)
+  lightness = read_next_amount(edit input, "lightness", :percent, edit clamps)
+  alpha = read_ending(edit input, start, [saturation.amount, lightness.amount], edit clamps)
+  Hsl { hue, saturation: saturation.kept, lightness: lightness.kept }.to_color(alpha)
 }
 
-// Many art tools give amounts from 0 to 1. With no point among them, they may be whole levels, as
-// in a rewrite's rgb(1 0 0).
-fn refuse_proportions(input: Scanner, amounts: [Str]) {
-  if amounts.any(written => written.has('.')) and amounts.all(is_from_0_to_1) {
-    fail input.error(
-      "numbers from 0 to 1 would be nearly black, so write percentages, as 80% for 0.8"
-    )
-  }
-}
-
-fn is_from_0_to_1(written: Str) -> Bool {
-  number.parse(written) is some(value) and 0 <= value <= number.one
-}
-
-// As in CSS, an alpha may follow a comma only if there's one between all four numbers, and the
-// amounts before it have the same unit. Otherwise the 5% of hsl(30 60% 50,5%) would pass for one.
-fn allows_comma_before_alpha(input: Scanner, first_amount: Int) -> Bool {
-  numbers = input.rest.cut(')').0.split(',')
-  are_percentages = numbers.map(written => written.trim().ends_with("%"))
-  are_percentages.size == 4
-    and are_percentages[first_amount..3].all(other => other == are_percentages[2])
-}
-
-fn read_alpha_and_close(edit input: Scanner, allows_comma: Bool, edit clamps: List<Clamp>) -> u8 {
-  if input.skip_to_token() == ',' and not allows_comma {
+// Reads any alpha and the closing bracket, and refuses numbers that were probably meant another
+// way. `start` is at the color's first number, and `amounts` are all that were read apart from a
+// hue.
+fn read_ending(
+  edit input: Scanner,
+  start: Scanner,
+  amounts: [Amount],
+  edit clamps: List<Clamp>,
+) -> u8 {
+  // Otherwise the 5% of hsl(30 60% 50,5%) would pass for an alpha.
+  if input.skip_to_token() == ',' and not is_comma_form(start.rest, amounts.size) {
     fail input.error("write a decimal with a point, and put / before an alpha")
   }
 
   alpha = if input.eat_token("/") or input.eat_token(",") {
-    read_amount(edit input, "alpha", :proportion, edit clamps).to_byte()
+    read_amount(edit input, "alpha", :proportion, edit clamps).kept.to_byte()
   } else {
     opaque
   }
 
   input.expect_token(")")
+  if may_be_from_0_to_1(amounts) {
+    fail input.error(
+      "numbers from 0 to 1 would be nearly black, so write percentages, as 80% for 0.8"
+    )
+  }
+
   alpha
+}
+
+// CSS's comma form has four numbers, and the amounts before the alpha are all percentages or all
+// plain. This goes by the text, since the commas that haven't been read yet count too.
+fn is_comma_form(numbers: Str, amount_count: Size) -> Bool {
+  fields = numbers.cut(')').0.split(',').list()
+  if fields.size != 4 { return false }
+
+  amounts = fields[..3].last_items(amount_count)
+  percentage_count = amounts.count(written => written.trim().ends_with("%"))
+  percentage_count == 0 or percentage_count == amount_count
+}
+
+// Many art tools give amounts from 0 to 1. With no point among them, they may be whole levels, as
+// in a rewrite's rgb(1 0 0).
+fn may_be_from_0_to_1(amounts: [Amount]) -> Bool {
+  amounts.all(amount => 0 <= amount.value <= number.one and not amount.written.ends_with("%"))
+    and amounts.any(amount => amount.written.has('.'))
 }
 
 // A hue is an angle, so it wraps around and is never clamped.
@@ -117,13 +124,23 @@ fn read_hue(edit input: Scanner) -> Fraction {
   Fraction(degrees.floor_mod(full_turn), full_turn)
 }
 
+fn read_next_amount(
+  edit input: Scanner,
+  role: Str,
+  bare: Scale,
+  edit clamps: List<Clamp>,
+) -> Reading {
+  _ = input.eat_token(",")
+  read_amount(edit input, role, bare, edit clamps)
+}
+
 // Reads a percentage, or else a number on the `bare` scale.
 pub fn read_amount(
   edit input: Scanner,
   role: Str,
   bare: Scale,
   edit clamps: List<Clamp>,
-) -> Fraction {
+) -> Reading {
   spec word = peek_word(old input)
   spec digits = word.bytes.strip_suffix("%") else word.bytes
   claim succeeds == number.is_number(digits)
@@ -143,7 +160,8 @@ pub fn read_amount(
   written = next_word(edit input)
   value = number.parse(written.trim_suffix("%")) else fail not_a_number(input, role, written)
   scale: Scale = if written.ends_with("%") { :percent } else { bare }
-  Amount { role, written, value }.within(scale, edit clamps)
+  amount = Amount { role, written, value }
+  Reading { amount, kept: amount.within(scale, edit clamps) }
 }
 
 fn not_a_number(input: Scanner, role: Str, written: Str) -> scan.ParseError {
