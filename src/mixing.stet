@@ -26,30 +26,31 @@ pub fn mix(first: Color, second: Color, share: Share) -> Color {
 }
 
 fn mix_hsl(first: Color, second: Color, share: Share) -> Hsl {
-  // Gray contributes no hue.
-  claim if first.is_gray() { result.hue == Hsl.from_color(second).hue }
-  claim if second.is_gray() { result.hue == Hsl.from_color(first).hue }
+  spec of_first = Hsl.from_color(first)
+  spec of_second = Hsl.from_color(second)
 
-  // Other hues are mixed, except where `a_near_gray_shifts_no_hue` applies.
-  claim if Hsl.from_color(first).hue is some(from) and Hsl.from_color(second).hue is some(to) {
-    result.hue == mix_hues(from, to, share)
-      or (looks_gray(first) and not looks_gray(second) and share > 0)
-      or (looks_gray(second) and not looks_gray(first) and share < whole_mix)
+  // If one part gives no hue, the mix has the other's. Otherwise the two hues are mixed.
+  spec first_gives_none = gives_no_hue(first, second, share)
+  spec second_gives_none = gives_no_hue(second, first, whole_mix - share)
+  claim if first_gives_none { result.hue == of_second.hue }
+  claim if second_gives_none { result.hue == of_first.hue }
+  claim if not first_gives_none and not second_gives_none {
+    of_first.hue is some(from)
+      and of_second.hue is some(to)
+      and result.hue == mix_hues(from, to, share)
   }
 
   // Saturation and lightness are means, weighted by share and opacity.
   spec weights = weights_of(first, second, share)
-  spec of_first = Hsl.from_color(first)
-  spec of_second = Hsl.from_color(second)
   claim is_mean(result.saturation, of_first.saturation, of_second.saturation, weights)
   claim is_mean(result.lightness, of_first.lightness, of_second.lightness, weights)
 
   (a, b) = (Hsl.from_color(first), Hsl.from_color(second))
-  hue: Fraction? = match (a.hue, b.hue) {
-    _ if gives_up_hue(first, second, other_share: share) => b.hue
-    _ if gives_up_hue(second, first, other_share: whole_mix - share) => a.hue
+  first_hue = if gives_hue(first, second, other_share: share) { a.hue } else { none }
+  second_hue = if gives_hue(second, first, other_share: whole_mix - share) { b.hue } else { none }
+  hue: Fraction? = match (first_hue, second_hue) {
     (some(from), some(to)) => mix_hues(from, to, share)
-    else => a.hue else b.hue
+    else => first_hue else second_hue
   }
 
   weight = visible_share(first.alpha, second.alpha, share)
@@ -61,9 +62,11 @@ fn mix_hsl(first: Color, second: Color, share: Share) -> Hsl {
   }
 }
 
-// A nearly gray part's hue is mostly chance, so it mustn't turn a real one.
-fn gives_up_hue(part: Color, other: Color, other_share: Share) -> Bool {
-  part.is_nearly_gray() and not other.is_nearly_gray() and other_share > 0
+// A gray has no hue to give. A nearly gray part's is mostly chance, so it mustn't turn a real one.
+// But where the other part has no share, the mix is this part alone, and has to keep its hue.
+fn gives_hue(part: Color, other: Color, other_share: Share) -> Bool {
+  if part.is_gray() { return false }
+  not part.is_nearly_gray() or other.is_nearly_gray() or other_share == 0
 }
 
 // A translucent color counts for less. If nothing in the mix is visible, the shares alone decide.
@@ -110,6 +113,19 @@ fn mix_angles(from: Int, to: Int, turn: Int, share: Share) -> Int {
   var arc = to - from
   if 2 * arc > turn { arc -= turn } else if 2 * arc < -turn { arc += turn }
   (from * whole_mix + arc * share).floor_mod(turn * whole_mix)
+}
+
+spec fn gives_no_hue(part: Color, other: Color, other_share: Int) -> Bool {
+  part.is_gray() or (looks_gray(part) and not looks_gray(other) and other_share > 0)
+}
+
+spec fn looks_gray(color: Color) -> Bool {
+  every more: Primary, less: Primary { lead(color, more, less) <= 5 }
+}
+
+// How much more of one primary a color has than of another.
+spec fn lead(color: Color, more: Primary, less: Primary) -> Int {
+  more.level_in(color) - less.level_in(color)
 }
 
 spec fn distance(a: Int, b: Int, turn: Int) -> Int { min((a - b).abs(), turn - (a - b).abs()) }

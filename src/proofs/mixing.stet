@@ -1,10 +1,5 @@
 part of mixing
 
-// How much more of one primary a color has than of another.
-spec fn lead(color: Color, more: Primary, less: Primary) -> Int {
-  more.level_in(color) - less.level_in(color)
-}
-
 // If neither color has more green than red, say, then nor does their mix. The long way around the
 // circle would break that, and so would a hue that came from a gray. It leaves out two hues that
 // are both tied, like yellow and blue, since those may be opposite.
@@ -29,10 +24,6 @@ pub proof fn a_mix_adds_no_tint(
   }
 
   hsl.channels_follow_hue(mixed, mix(first, second, share).alpha, more, less)
-}
-
-spec fn looks_gray(color: Color) -> Bool {
-  every more: Primary, less: Primary { lead(color, more, less) <= 5 }
 }
 
 // Unless it's all of the mix, a nearly gray color leaves the other's hue exactly as it is,
