@@ -116,14 +116,14 @@ fn is_name_char(symbol: Char) -> Bool {
   symbol is not '#' | '%' | '=' | ':' and not printing.is_unsafe(symbol)
 }
 
-pub fn Expression.names(self) -> List<Name> {
+pub fn Expression.names(self) -> List<read Name> {
   match self {
     :single(operand) => operand.names()
     :mix(first, second, _) => first.names() + second.names()
   }
 }
 
-fn Operand.names(self) -> List<Name> {
+fn Operand.names(self) -> List<read Name> {
   if self is :name(name) { [name] } else { [] }
 }
 

@@ -67,14 +67,14 @@ pub fn NameIndex.leaves_free(self, name: Name) -> Bool {
 }
 
 // Returns a message for each name that's neither the palette's nor CSS's.
-pub fn NameIndex.unknown_name_errors(self, used: [Name]) -> List<Text> {
+pub fn NameIndex.unknown_name_errors(self, used: [read Name]) -> List<Text> {
   unknown = used.filter(name => @position_of(name) is none and name.css_color() is none)
   unknown.map(name => "no swatch is named \"{name.text}\"")
 }
 
 // Returns a message for each name that would get CSS's color, but is alike to a swatch's. The
 // swatch that uses them, at `own`, doesn't count, so that `sky blue = skyblue` is fine.
-pub fn NameIndex.alike_name_errors(self, used: [Name], own: Int?) -> List<Text> {
+pub fn NameIndex.alike_name_errors(self, used: [read Name], own: Int?) -> List<Text> {
   claim result.is_empty() == every name in used { not is_alike_to_another(name, @positions, own) }
 
   // Most palettes have no such swatch, and needn't have their names looked up again.
