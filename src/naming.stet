@@ -18,10 +18,12 @@ pub fn key_of(name: Str) -> Text {
 
 // Two names are alike if this is the same for both. It leaves each of CSS's names as it is.
 fn alike_key(key: Str) -> Text {
-  folded = text_search.fold(key)
-  unicode
-    .split_where(folded, symbol => not (unicode.is_letter(symbol) or unicode.is_digit(symbol)))
-    .join("")
+  var kept = ""
+  for symbol in text_search.fold(key).chars {
+    if unicode.is_letter(symbol) or unicode.is_digit(symbol) { kept.push_char(symbol) }
+  }
+
+  kept
 }
 
 pub fn Name.css_color(self) -> Color? { css.color_named(@key) }
@@ -42,9 +44,10 @@ pub fn NameIndex.new() -> NameIndex { NameIndex { positions: Map(), alike_swatch
 pub fn NameIndex.add(edit self, name: Name, at: Int, line_number: Int) {
   proved require not @positions.has(name.key)
 
-  claim every key: Text {
-    @positions.get(key) == if key == name.key { some(at) } else { (old @positions).get(key) }
-  }
+  // The name now finds this swatch, and the other names are as they were.
+  claim @positions.get(name.key) == at
+  claim every key, other in old @positions { @positions.get(key) == other }
+  claim every key, other in @positions { key == name.key or (old @positions).get(key) == other }
 
   @positions[name.key] = at
   css_name = alike_key(name.key)

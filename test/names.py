@@ -50,7 +50,7 @@ def random_spelling(name):
 
 
 def random_palette(defined):
-    """Has each named color in each form, near misses, and a swatch for each name in `defined`."""
+    """Has each named color in each form and one level off, and a swatch for each of `defined`."""
     spellings = {name: random_spelling(name) for name in defined}
     values = []
     for name, color in COLORS.items():
