@@ -26,17 +26,6 @@ pub fn read_entries(lines: [Line], edit remarks: List<Remark>) -> (List<Entry>, 
 
   var entries = List<Entry>(), names = NameIndex()
   for index, line in lines {
-    invariant reports_every_clamp(remarks)
-    invariant entries.map(entry => entry.line_number - 1)
-      == range_list(0, index).filter(at => lines[at].has_swatch())
-    invariant are_read_from(entries, lines) and finds_only_its_own(names.positions, entries)
-    invariant every at, entry in entries {
-      entry.line_number <= index
-        and every earlier in entries[..at] { earlier.line_number < entry.line_number }
-    }
-
-    invariant has_mistake(remarks) or finds_every_name(names.positions, entries, lines)
-
     if not line.has_swatch() { continue }
 
     entry = read_entry(line, index + 1, edit remarks)

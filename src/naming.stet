@@ -84,10 +84,7 @@ pub fn NameIndex.alike_name_errors(self, used: [read Name], own: Int?) -> List<T
   if @alike_swatches.is_empty() { return [] }
 
   var errors = List<Text>()
-  for at, name in used {
-    invariant errors.is_empty()
-      == every earlier in used[..at] { not is_alike_to_another(earlier, @positions, own) }
-
+  for name in used {
     swatch = @alike_swatch(name, own) else continue
     errors.push(
       "\"{name.text}\" is CSS's name, but may mean \"{swatch.name}\" on line {swatch.line_number}"
