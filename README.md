@@ -1,8 +1,11 @@
 # swatch
 
-Reads a shared palette of hex, RGB, HSL and mixed colors. It describes each color in words, groups
-the duplicates, shows what translucent colors become over a background, and rewrites the palette in
-one notation, with only as many digits as each color needs.
+swatch is a command for artists who share a palette of colors, written in hex, RGB or HSL, or as
+mixes of each other. It describes each color in words, groups the duplicates, and shows what
+translucent colors become over a background. Then it rewrites the palette in one notation, with only
+as many digits as each color needs.
+
+Build it, and run it on the sample palette:
 
     stet build -o tmp/swatch
     tmp/swatch canyon.palette --over 'night sky'
@@ -109,8 +112,9 @@ name keeps it, and the others are set to that name. The third run above ends wit
     flare     = #ff7800cc
 
 A color that was traded as whole percentages often comes back a level or two off. `--near N` lists
-each color whose four channels are all within N levels of an earlier one, and names the nearest.
-These are only reported, and never merged. In that run, this comes after Duplicates:
+each color whose four channels are all within N levels of an earlier one, and names the nearest, or
+the earliest of those on a tie. Each distinct color counts once, at its first swatch. Near colors are
+only reported, and never merged. In that run, this comes after Duplicates:
 
     Near duplicates (within 2)
       clay  #cc8733  1 from ochre, #c83
@@ -132,76 +136,64 @@ uses it: `gold = #ffd700` stays as it is, and so does `#f00` if you have a swatc
 The same goes for a name that's alike to any swatch's.
 
 ## What's proved and what's tested
-**Proved.** These rules hold for any palette, unless the program stops with a panic. They share two
-gaps, which are only tested:
-- **What your text means.** That's where lines and comments start and end, which spellings are the
-  same name or alike, CSS's table of names, which value each number in `rgb()`, `hsl()` or `mix()`
-  sets, and that amounts from 0 to 1 are refused.
-- **What's printed.** That's whether each option takes effect, whether colors come out in the
-  notation that you chose, and the report's rows and the messages' words.
-
-The rules are:
-- **Writing.** A color's hex digits read back to its four channels, and no shorter ones do. An
-  alpha's number reads back to the same level, and has the fewest decimal places whenever two or
-  fewer would do. That the rest have three, and that no spare zero is printed, are only tested.
-- **HSL.** Converting a color to HSL loses nothing, before the numbers are shortened for writing.
-  Converting from HSL, with numbers kept to six decimal places, gives each channel the nearest level
-  to CSS's formula. A half rounds up.
-- **Mixing.** A mix's hue lies on the shorter way between its two colors, and divides it by the
-  shares. That goes by their eight-bit channels, whose hues may differ from those you typed. But a
-  color keeps its hue if it's mixed with a gray. So does one that isn't nearly gray, if it's mixed
-  with less than 100% of one that is. Saturation, lightness and alpha are weighted means. The result
-  is rounded once, at the end, and mixing never panics. The way between opposite hues is only tested.
-- **A mix adds no tint.** If one color has more red than green, and the other has at least as much
-  red as green, the mix has at least as much red as green. The same goes for any two channels.
-  Where a color keeps its hue, as above, two equal channels stay equal.
-- **Clamping.** A channel, percentage, alpha or share is clamped exactly when it's out of range as
-  written, however many digits it has. No color is printed until each clamp, in the palette or the
-  background, has had a warning. That each number is given the right range, and that a repeated
-  clamp is reported on each of its lines, are only tested.
-- **Reading a palette.** A palette is refused exactly when a mistake is found. Otherwise each line
-  with more than a comment is one swatch, with that line's name and color. A name stands for the one
-  swatch that has it, and for CSS's color only if none does and no other line's name is alike. The
-  same goes for names in the background. That cycles are found, that a good palette is accepted, and
-  which swatch an error names, are only tested.
-- **Rewriting.** A plain rewrite has every line, in order, each with its own color. That names and
-  comments come through unchanged, apart from control characters, is only tested.
-- **Linking.** Where several lines spell out the same color, the value chosen for the copies is the
-  name of the first one that has a name. That the other lines keep their names and mixes, and that
-  the chosen values end up in the rewrite, are only tested.
-- **Names.** With `--names`, no swatch is set to a longer text, linked or not. In a plain rewrite, a
-  name that's found for a color is used exactly when it's shorter. Finding every name, choosing
-  between two, where `--link` writes them, and that a whole linked line is no longer, are only
-  tested.
-- **Duplicates.** A group is all the swatches of one color and no others. No duplicate is missed,
-  and no color has two groups.
-- **Near duplicates.** Each distinct color is found once, at its first swatch, exactly if an earlier
-  one is within N. It's paired with the nearest, or the earliest of those on a tie.
+### Proved
+These hold for every palette, unless the program stops with a panic. They're about the colors that
+the program works out. Most of reading your text and printing the answer is only tested.
+- **Reading.** A palette is refused exactly when a mistake is found. Otherwise each line with more
+  than a comment is one swatch, with that line's name and color.
+- **Names.** In a line or the background, a name means the one swatch that has it. It gets CSS's color
+  only if no swatch has it and no other line's name is alike.
+- **Clamping.** A channel, percentage, alpha or share is clamped exactly when it's out of range, however
+  many digits it has. No color is printed until each clamp has had a warning.
+- **HSL.** Converting to HSL loses nothing, before the numbers are shortened. Converting from HSL, with
+  numbers kept to six decimal places, gives the nearest levels to CSS's formula. A half rounds up.
+- **Mixing.** A mix's hue lies on the shorter way between its parts, and divides it by their shares.
+  That goes by their eight-bit channels, whose hues may differ from those you typed. Where a gray or
+  nearly gray part contributes no hue, the mix has the other's. Saturation, lightness and alpha are
+  weighted means, and the result is rounded once. Mixing never panics.
+- **A mix adds no tint.** If one part has more red than green, and the other has at least as much red
+  as green, then the mix has at least as much too. That goes for any two channels. Where only one part
+  gives a hue, channels that are equal in that part stay equal.
+- **Writing.** A color's hex digits read back to it, and no shorter ones do. An alpha's number reads
+  back too, and has the fewest decimal places whenever two or fewer would do.
+- **Rewriting.** A plain rewrite has every line, in order, each with its own color.
+- **`--link`.** Where several lines spell out one color, it chooses the first name among them for all
+  the other lines.
+- **`--names`.** It never sets a swatch to a longer text. In a plain rewrite, a name that it finds is
+  used exactly when it's shorter.
+- **Duplicates.** Each color with duplicates gets one group, which is all of its swatches and no others.
+  `--near` finds a color exactly when an earlier one is within N, and pairs it as described above.
 - **Backgrounds.** Each channel over a background is the nearest level to the exact blend.
 
-**Checked on every call,** by this program's own reader:
-- Each hex, `rgb()` or `hsl()` color that's written is read again. The program stops before it
-  prints the result unless that gives the same four channels with nothing clamped. For `rgb()` and
-  `hsl()`, it's this check that makes a rewrite faithful.
-- A linked palette is read again as a whole. The program stops unless that gives the same names and
-  channels, with no error or warning.
-- `--names` uses a name only if it reads as CSS's name for the same four channels, and no swatch has
-  it or one that's alike.
+### Checked on every run
+The program reads its own answers back with its own reader.
+- It stops unless each color that it writes has the same four channels, with nothing clamped. For
+  `rgb()` and `hsl()`, this check is what makes a rewrite faithful.
+- It stops unless a linked palette has the same names and channels, with no error or warning.
+- `--names` uses a name only if it reads as the same color and no swatch's name is the same or alike.
 
-**Only tested,** besides the above: that an `hsl()` has the fewest digits, that a huge hue keeps its
-angle, that a plain rewrite reads back as a whole, that linking twice changes nothing, the words for
-a color, and that nothing else panics.
+### Only tested
+These rules have tests, but no proof.
+- **Your text.** Lines and comments start and end in the right places. The right spellings count as the
+  same name or alike, and CSS's names have CSS's colors. Each number sets the right value and is given
+  the right range. A huge hue keeps its angle.
+- **Mistakes.** A good palette is accepted. Cycles and amounts from 0 to 1 are refused. An error names
+  the right swatch, and a repeated clamp is reported on each of its lines.
+- **Mixing.** Exactly opposite hues mix the way that doesn't cross 0°.
+- **Digits.** An `hsl()` has the fewest digits. An alpha has at most three places, and no number has a
+  spare zero.
+- **Rewriting.** Names and comments come through unchanged, apart from control characters. A plain
+  rewrite reads back as a whole.
+- **`--link`.** The names that it chooses are written, and the other lines keep their names and mixes.
+  Linking twice changes nothing.
+- **`--names`.** It finds every name, and chooses rightly between two. With `--link`, it writes them in
+  the right places, and makes no whole line longer.
+- **What's printed.** Each option takes effect, and colors come out in the notation that you chose. The
+  report's rows, the words for a color and the messages are right.
+- **Panics.** The rest of the program doesn't panic.
 
-| Check | What it does |
-|-|-|
-| src/rewriting.tests | Rewrites drawn palettes, and ones with a stray character at each position. |
-| src/linking.tests | Links drawn palettes, and ones with a stray character, with and without `--names`, then reads them back and links them again. Tries every three-line palette of some names that are alike. |
-| src/palette.tests | Puts each of Unicode's signs, spaces and accented Latin letters in a name that's alike to one of CSS's. |
-| src/command/ | Runs the whole command. It compares each direction mark with a zero-width space, at each position in a palette. |
-| src/words.tests | Pins each edge between two words. |
-| test/reference.py | Compares the whole report on 10,000 random colors and mixes with test/model.py, in each notation and over four backgrounds. |
-| test/cleanup.py | Compares `--link` in each notation, and `--near` at each N, with a slow model on 2,000 crowded swatches. |
-| test/names.py | Compares `--names` with a slow model on all 149 names, in each notation, linked or not, in palettes whose names match or are alike to none, some or all of them. |
-| test/large.sh | Runs long chains and cycles, and `--link`, `--near` and `--names` on 100,000 swatches or more. |
-| test/damaged.py | Damages good lines in every small way. A separate grammar says which have to be refused, and what color the rest have. |
-| slow/every_color.stet | Checks that the `hsl()` of all 16.7 million opaque colors reads back, and that no other with up to three decimal places in all has fewer digits. It takes several minutes, and `stet test` doesn't run it. |
+`stet prove` checks the proofs, and `stet test --scripts` runs the tests. Those in src/command/ run the
+whole command. The scripts in test/ compare it with slow models, and feed it damaged lines and palettes
+of 100,000 swatches or more. slow/every_color.stet takes several minutes, so it's run by hand. It
+checks that each opaque color's `hsl()` reads back, and that no other with up to three decimal places
+in all has fewer digits.
